@@ -1,0 +1,12 @@
+# Notes
+
+## Open question
+- SPEC.md asks that the summaries add under two percent. A small set can't meet that: 65 cells need two words and one summary word, which is 50%. We read it as a rule for large sets, and keep the layout that SPEC.md describes at every size.
+
+## Rules that must always hold
+1. No unstable cell is overlooked: a summary bit is set exactly when the word beneath it is nonzero.
+2. A cell stays as I last left it. Setting or clearing one never changes another.
+3. A search gives what a plain scan would, including at both ends, on an empty set, and when the size isn't a multiple of 64. It never gives a cell outside the set.
+4. I can set and clear cells while I walk them, and each step sees the set as it is then.
+5. A search is a short climb and descent, however far away its answer is. Ten million mixed operations over a billion cells take seconds at most.
+6. The summaries of a large set add under two percent to the plain bitmap's memory.
