@@ -1,0 +1,128 @@
+import random
+
+test "a cell stays as it was last left" {
+  var cells = CellSet(100)
+  expect cells.is_empty() and not cells.has(70)
+  cells.set(70)
+  cells.set(70)
+  expect cells.has(70) and not cells.has(6) and cells.count == 1 and not cells.is_empty()
+  cells.clear(70)
+  cells.clear(70)
+  expect cells.is_empty() and not cells.has(70)
+}
+
+test "no number outside the range is set" {
+  size = each(0, 1, 63, 64, 65)
+  cells = set_of(size, List.filled_by(size, cell => cell))
+  expect cells.count == size
+  for cell in [Int.min_value(), -64, -1, size, size + 64, Int.max_value()] {
+    expect not cells.has(cell)
+  }
+}
+
+test "a summary bit stays set until the last cell beneath it is cleared" {
+  // These 130 cells take three words, and the fourth word is their summary.
+  var cells = set_of(130, [64, 65, 129])
+  expect cells.words == [0, 0b11, 0b10, 0b110]
+  cells.clear(64)
+  expect cells.words == [0, 0b10, 0b10, 0b110]
+  cells.clear(65)
+  expect cells.words == [0, 0, 0b10, 0b100]
+}
+
+fn set_of(size: Size, members: [Int]) -> CellSet {
+  var cells = CellSet(size)
+  for cell in members { cells.set(cell) }
+  cells
+}
+
+// The plain version, which is written from SPEC.md and calls nothing of the package's.
+type Model { size: Size, members: Set<Int> = Set() }
+
+// Builds every level from scratch.
+fn Model.words(self) -> List<u64> {
+  var level = List.filled((@size + 63) / 64, u64(0))
+  for cell in @members { level[cell / 64] += u64(2).pow(cell % 64) }
+  var all = copy level
+  loop {
+    var summary = List.filled((level.size + 63) / 64, u64(0))
+    for index, word in level {
+      if word != 0 { summary[index / 64] += u64(2).pow(index % 64) }
+    }
+
+    all.extend(summary)
+    if summary.size <= 1 { return all }
+    level = summary
+  }
+}
+
+// A cell is picked by its place in a word of each level. With so few places, cells often share a
+// word at some level, and often lie at a word's edge.
+table Place | offset: Int {
+  lowest    | 0
+  second    | 1
+  middle    | 32
+  highest   | 63
+}
+
+type Pick { places: [Place; 5], is_from_end: Bool }
+
+fn Pick.cell(self, size: Size) -> Int {
+  var number = 0
+  for place in @places { number = number * 64 + place.offset }
+  if @is_from_end { size - 1 - number % size } else { number % size }
+}
+
+type Step = set(Pick) | clear(Pick) | clear_member(u8)
+
+// Takes the steps in a set and in the model, and compares the two after each.
+fn follow(size: Size, steps: [Step]) {
+  var cells = CellSet(size), model = Model { size }
+  for step in steps {
+    cell = match step {
+      :set(pick) | :clear(pick) => pick.cell(size)
+      :clear_member(n) => {
+        if model.members.is_empty() { continue }
+        model.members.keys()[Int(n) % model.members.size]
+      }
+    }
+
+    if step is :set(_) {
+      cells.set(cell)
+      model.members.add(cell)
+    } else {
+      cells.clear(cell)
+      _ = model.members.swap_remove(cell)
+    }
+
+    expect cells.count == model.members.size
+    for near in cell - 1..=cell + 1 { expect cells.has(near) == model.members.has(near) }
+  }
+
+  expect model.members.all(cell => cells.has(cell))
+  expect cells.words == model.words()
+}
+
+type SmallSize = Int where 1 <= it <= 300
+type Steps = List<Step> where it.size <= 32
+
+test "a small set agrees with the model" (size: SmallSize, steps: Steps) { follow(size, steps) }
+
+// The sizes are on each side of those that need another level. A large set is slow to compare, so
+// each gets one long run and not many short ones.
+test "a deep set agrees with the model" {
+  size = each(4095, 4096, 4097, 262_143, 262_144, 262_145, 16_777_215, 16_777_216, 16_777_217)
+  var rng = random.new(u64(size))
+  follow(size, List.filled_by(600, _ => random_step(edit rng)))
+}
+
+// Clearing is as likely as setting, so words at every level keep filling and emptying.
+fn random_step(edit rng: random.Rng) -> Step {
+  var pick = Pick { places: [:lowest; 5], is_from_end: rng.chance(0.5) }
+  for edit place in pick.places { place = Place.all[rng.below(Place.all.size)] }
+  match rng.below(5) {
+    0 | 1 => :set(pick)
+    2 => :clear(pick)
+    else => :clear_member(u8(rng.below(256)))
+  }
+}
