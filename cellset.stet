@@ -93,6 +93,76 @@ pub fn CellSet.clear(edit self, cell: Int) {
 
 pub fn CellSet.is_empty(self) -> Bool { @count == 0 }
 
+// Returns the lowest set cell above `cell`, which needn't be set itself, or even in range. So a
+// walk can go on from a cell that it has just cleared.
+pub fn CellSet.next_after(self, cell: Int) -> Int? {
+  tested claim if result is some(found) { found > cell and @is_in_bitmap(found) }
+  tested claim @is_clear_between(cell, result else @size)
+
+  if @is_empty() or cell >= @size - 1 { return none }
+  start = max(cell + 1, 0)
+  if @is_word_in_use(start) {
+    rest = @word(0, start) >> (start & place_mask)
+    if rest != 0 { return start + rest.trailing_zeros() }
+  }
+
+  // Climb until a summary shows a later word that's in use, and then descend by its lowest bits.
+  var position = start >> word_shift
+  for level in 1..@levels {
+    later = @word(level, position) & bits_above(position)
+    if later != 0 {
+      position = (position & ~place_mask) + lowest_place(later)
+      for below in reverse 0..level {
+        position = (position << word_shift) + lowest_place(@words[@starts[below] + position])
+      }
+
+      return position
+    }
+
+    position >>= word_shift
+  }
+
+  none
+}
+
+// Returns the highest set cell below `cell`, which needn't be set itself, or even in range.
+pub fn CellSet.previous_before(self, cell: Int) -> Int? {
+  tested claim if result is some(found) { found < cell and @is_in_bitmap(found) }
+  tested claim @is_clear_between(result else -1, cell)
+
+  if @is_empty() or cell <= 0 { return none }
+  start = min(cell, @size) - 1
+  if @is_word_in_use(start) {
+    rest = @word(0, start) <<% (place_mask - (start & place_mask))
+    if rest != 0 { return start - rest.leading_zeros() }
+  }
+
+  // Climb until a summary shows an earlier word that's in use, and then descend by its highest
+  // bits.
+  var position = start >> word_shift
+  for level in 1..@levels {
+    earlier = @word(level, position) & bits_below(position)
+    if earlier != 0 {
+      position = (position & ~place_mask) + highest_place(earlier)
+      for below in reverse 0..level {
+        position = (position << word_shift) + highest_place(@words[@starts[below] + position])
+      }
+
+      return position
+    }
+
+    position >>= word_shift
+  }
+
+  none
+}
+
+// Returns the lowest set cell.
+pub fn CellSet.first(self) -> Int? { @next_after(-1) }
+
+// Returns the highest set cell.
+pub fn CellSet.last(self) -> Int? { @previous_before(@size) }
+
 // Whether anything is set in the bitmap's word for this cell. Asking this first makes a large,
 // sparse set several times faster to read, since the summary fits in the cache and the bitmap
 // doesn't.
@@ -108,9 +178,29 @@ fn CellSet.word(self, level: Size, position: Size) -> u64 {
 
 fn bit(position: Size) -> u64 { u64(1) << (position & place_mask) }
 
+fn bits_above(position: Size) -> u64 { ~u64(1) <<% (position & place_mask) }
+fn bits_below(position: Size) -> u64 { bit(position) - 1 }
+
+// An empty word here would mean that a summary was wrong.
+fn lowest_place(word: u64) -> Int {
+  require word != 0
+
+  word.trailing_zeros()
+}
+
+fn highest_place(word: u64) -> Int {
+  require word != 0
+
+  place_mask - word.leading_zeros()
+}
+
 // The claims above are written in terms of these definitions, which share no code with the set.
 
 spec fn CellSet.is_in_bitmap(self, cell: Int) -> Bool { 0 <= cell < @size and @is_bit_set(0, cell) }
+
+spec fn CellSet.is_clear_between(self, low: Int, high: Int) -> Bool {
+  every cell in max(low + 1, 0)..min(high, @size) { not @is_in_bitmap(cell) }
+}
 
 spec fn agree_elsewhere(a: CellSet, b: CellSet, cell: Int) -> Bool {
   a.size == b.size and every other in 0..a.size {

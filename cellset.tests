@@ -30,6 +30,84 @@ test "a summary bit stays set until the last cell beneath it is cleared" {
   expect cells.words == [0, 0, 0b10, 0b100]
 }
 
+test "a search passes over the cell that it starts from" {
+  cells = set_of(1000, [3, 64, 999])
+  expect cells.first() == 3 and cells.last() == 999
+  expect cells.next_after(2) == 3 and cells.next_after(3) == 64 and cells.next_after(64) == 999
+  expect cells.previous_before(65) == 64 and cells.previous_before(64) == 3
+  expect cells.next_after(999) is none and cells.previous_before(3) is none
+}
+
+test "a search of an empty set finds nothing" {
+  size = each(0, 1, 64, 65, 4097)
+  cells = CellSet(size)
+  expect cells.first() is none and cells.last() is none
+  for from in [Int.min_value(), -2, -1, 0, 1, size - 1, size, Int.max_value()] {
+    expect cells.next_after(from) is none and cells.previous_before(from) is none
+  }
+}
+
+test "a search can start outside the range" {
+  size = each(1, 63, 64, 65, 4096, 4097)
+  cells = set_of(size, [0, size - 1])
+  for below in [Int.min_value(), -2, -1] {
+    expect cells.next_after(below) == 0 and cells.previous_before(below) is none
+  }
+
+  for above in [size, size + 1, Int.max_value()] {
+    expect cells.previous_before(above) == size - 1 and cells.next_after(above) is none
+  }
+}
+
+test "a lone cell is found from the far end, at every depth" {
+  size = each(2, 64, 65, 4096, 4097, 262_144, 262_145, 16_777_216, 16_777_217)
+  expect set_of(size, [size - 1]).next_after(0) == size - 1
+  expect set_of(size, [0]).previous_before(size - 1) == 0
+}
+
+// Each gap gives another density, from every cell down to one cell in several summary words.
+test "a search from every cell agrees with a plain scan" {
+  size = each(1, 63, 64, 65, 128, 191, 4095, 4096, 4097, 20_001)
+  gap = each(1, 2, 50, 700, 9000)
+  var rng = random.new(u64(size * gap))
+  is_set = List.filled_by(size, _ => rng.below(gap) == 0)
+  var cells = CellSet(size)
+  for cell in 0..size {
+    if is_set[cell] { cells.set(cell) }
+  }
+
+  var seen: Int? = none
+  for cell in 0..size {
+    expect cells.has(cell) == is_set[cell] and cells.previous_before(cell) == seen
+    if is_set[cell] { seen = cell }
+  }
+
+  expect cells.last() == seen
+  seen = none
+  for cell in reverse 0..size {
+    expect cells.next_after(cell) == seen
+    if is_set[cell] { seen = cell }
+  }
+
+  expect cells.first() == seen
+}
+
+test "a walk meets cells that are set ahead of it, and not those that are cleared" {
+  var cells = set_of(10_000, [10, 11, 5000]), met = List<Int>(), at = cells.first()
+  while at is some(cell) {
+    met.push(cell)
+    cells.clear(cell)
+    if cell == 10 {
+      for added in [9, 12, 9999] { cells.set(added) }
+      for removed in [11, 5000] { cells.clear(removed) }
+    }
+
+    at = cells.next_after(cell)
+  }
+
+  expect met == [10, 12, 9999] and cells.first() == 9 and cells.count == 1
+}
+
 fn set_of(size: Size, members: [Int]) -> CellSet {
   var cells = CellSet(size)
   for cell in members { cells.set(cell) }
@@ -38,6 +116,12 @@ fn set_of(size: Size, members: [Int]) -> CellSet {
 
 // The plain version, which is written from SPEC.md and calls nothing of the package's.
 type Model { size: Size, members: Set<Int> = Set() }
+
+fn Model.next_after(self, cell: Int) -> Int? { @members.keys().filter(other => other > cell).min() }
+
+fn Model.previous_before(self, cell: Int) -> Int? {
+  @members.keys().filter(other => other < cell).max()
+}
 
 // Builds every level from scratch.
 fn Model.words(self) -> List<u64> {
@@ -96,7 +180,13 @@ fn follow(size: Size, steps: [Step]) {
     }
 
     expect cells.count == model.members.size
-    for near in cell - 1..=cell + 1 { expect cells.has(near) == model.members.has(near) }
+    expect cells.first() == model.members.keys().min()
+    expect cells.last() == model.members.keys().max()
+    for near in cell - 1..=cell + 1 {
+      expect cells.has(near) == model.members.has(near)
+      expect cells.next_after(near) == model.next_after(near)
+      expect cells.previous_before(near) == model.previous_before(near)
+    }
   }
 
   expect model.members.all(cell => cells.has(cell))
