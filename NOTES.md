@@ -1,7 +1,7 @@
 # Notes
 
 ## Open question
-- SPEC.md asks that the summaries add under two percent. A small set can't meet that: 65 cells need two words and one summary word, which is 50%. We read it as a rule for large sets, and keep the layout that SPEC.md describes at every size.
+- SPEC.md asks that the summaries add under two percent. A small set can't meet that: 65 cells need two words and one summary word, which is 50%. We read it as a rule for large sets (it holds for any of more than 28,800 cells), and keep the layout that SPEC.md describes at every size.
 
 ## Rules that must always hold
 1. No unstable cell is overlooked: a summary bit is set exactly when the word beneath it is nonzero.

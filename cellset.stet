@@ -163,6 +163,17 @@ pub fn CellSet.first(self) -> Int? { @next_after(-1) }
 // Returns the highest set cell.
 pub fn CellSet.last(self) -> Int? { @previous_before(@size) }
 
+// The memory that a plain bitmap of these cells would take.
+pub fn CellSet.bitmap_bytes(self) -> Int { 8 * @starts[1] }
+
+// The memory that the summaries add, which tends to 1/63 of the bitmap's. Rounding each level up to
+// a whole word makes it a larger share of a small set.
+pub fn CellSet.summary_bytes(self) -> Int {
+  tested claim if @size > 28_800 { 100 * result < 2 * @bitmap_bytes() }
+
+  8 * (@words.size - @starts[1])
+}
+
 // Whether anything is set in the bitmap's word for this cell. Asking this first makes a large,
 // sparse set several times faster to read, since the summary fits in the cache and the bitmap
 // doesn't.

@@ -108,6 +108,22 @@ test "a walk meets cells that are set ahead of it, and not those that are cleare
   expect met == [10, 12, 9999] and cells.first() == 9 and cells.count == 1
 }
 
+test "the bitmap and its summaries are whole words" {
+  (size, bytes) = each((0, (0, 0)), (1, (8, 8)), (65, (16, 8)), (4096, (512, 8)), (4097, (520, 24)))
+  cells = CellSet(size)
+  expect (cells.bitmap_bytes(), cells.summary_bytes()) == bytes
+}
+
+// Rounding adds less than a word to each of at most nine summaries, which can't reach two percent
+// past 2,200 words. So this tries every size of bitmap that could, and some that add a level.
+test "the summaries add under two percent to a set of more than 28,800 cells" {
+  for words in List.filled_by(2000, n => 451 + n) + [4097, 262_145] {
+    cells = CellSet(64 * words - 63)
+    expect cells.bitmap_bytes() == 8 * words
+    expect 50 * cells.summary_bytes() < 8 * words
+  }
+}
+
 fn set_of(size: Size, members: [Int]) -> CellSet {
   var cells = CellSet(size)
   for cell in members { cells.set(cell) }
