@@ -10,6 +10,8 @@
 
 pub module
 
+import cost
+
 // A position splits into the index of its word, which is also its position in the level above, and
 // its place in that word.
 const word_shift = 6
@@ -54,6 +56,8 @@ pub fn CellSet.new(size: Size) -> CellSet {
 // Whether a cell is set. A number outside the set's range isn't.
 pub fn CellSet.has(self, cell: Int) -> Bool {
   tested claim result == @is_in_bitmap(cell)
+  claim cost.steps() <= 1
+  claim never allocates
 
   0 <= cell < @size and @is_word_in_use(cell) and @word(0, cell) & bit(cell) != 0
 }
@@ -62,6 +66,8 @@ pub fn CellSet.has(self, cell: Int) -> Bool {
 pub fn CellSet.set(edit self, cell: Int) {
   require 0 <= cell < @size
   tested claim @is_in_bitmap(cell) and agree_elsewhere(old self, self, cell)
+  claim cost.steps() <= 10
+  claim never allocates
 
   if @word(0, cell) & bit(cell) != 0 { return }
   @count += 1
@@ -79,6 +85,8 @@ pub fn CellSet.set(edit self, cell: Int) {
 pub fn CellSet.clear(edit self, cell: Int) {
   require 0 <= cell < @size
   tested claim not @is_in_bitmap(cell) and agree_elsewhere(old self, self, cell)
+  claim cost.steps() <= 10
+  claim never allocates
 
   if not @has(cell) { return }
   @count -= 1
@@ -98,6 +106,8 @@ pub fn CellSet.is_empty(self) -> Bool { @count == 0 }
 pub fn CellSet.next_after(self, cell: Int) -> Int? {
   tested claim if result is some(found) { found > cell and @is_in_bitmap(found) }
   tested claim @is_clear_between(cell, result else @size)
+  claim cost.steps() <= 20
+  claim never allocates
 
   if @is_empty() or cell >= @size - 1 { return none }
   start = max(cell + 1, 0)
@@ -106,7 +116,7 @@ pub fn CellSet.next_after(self, cell: Int) -> Int? {
     if rest != 0 { return start + rest.trailing_zeros() }
   }
 
-  // Climb until a summary shows a later word that's in use, and then descend by its lowest bits.
+  // Climb until a summary shows a later word in use, and then descend by the lowest bits.
   var position = start >> word_shift
   for level in 1..@levels {
     later = @word(level, position) & bits_above(position)
@@ -129,6 +139,8 @@ pub fn CellSet.next_after(self, cell: Int) -> Int? {
 pub fn CellSet.previous_before(self, cell: Int) -> Int? {
   tested claim if result is some(found) { found < cell and @is_in_bitmap(found) }
   tested claim @is_clear_between(result else -1, cell)
+  claim cost.steps() <= 20
+  claim never allocates
 
   if @is_empty() or cell <= 0 { return none }
   start = min(cell, @size) - 1
@@ -137,8 +149,7 @@ pub fn CellSet.previous_before(self, cell: Int) -> Int? {
     if rest != 0 { return start - rest.leading_zeros() }
   }
 
-  // Climb until a summary shows an earlier word that's in use, and then descend by its highest
-  // bits.
+  // Climb until a summary shows an earlier word in use, and then descend by the highest bits.
   var position = start >> word_shift
   for level in 1..@levels {
     earlier = @word(level, position) & bits_below(position)
