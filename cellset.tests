@@ -1,4 +1,6 @@
 import random
+import sim
+import tasks
 
 test "a cell stays as it was last left" {
   var cells = CellSet(100)
@@ -18,6 +20,17 @@ test "no number outside the range is set" {
   for cell in [Int.min_value(), -64, -1, size, size + 64, Int.max_value()] {
     expect not cells.has(cell)
   }
+}
+
+// Cells 100 to 127 have bits in the bitmap's last word, and 128 would land in the summary.
+test "a cell outside the range can't be set or cleared" {
+  sim.allow_panics(1)
+  cell = each(-1, 100, 127, 128)
+  is_setting = each(true, false)
+  expect tasks.isolated(() => {
+    var cells = CellSet(100)
+    if is_setting { cells.set(cell) } else { cells.clear(cell) }
+  }) fails tasks.StopReport { .. }
 }
 
 test "a summary bit stays set until the last cell beneath it is cleared" {
