@@ -73,7 +73,7 @@ test "a search can start outside the range" {
 }
 
 test "a lone cell is found from the far end, at every depth" {
-  size = each(2, 64, 65, 4096, 4097, 262_144, 262_145, 16_777_216, 16_777_217)
+  size = each(2, 64, 65, 4096, 4097, 1 << 18, (1 << 18) + 1, 1 << 24, (1 << 24) + 1, (1 << 30) + 1)
   expect set_of(size, [size - 1]).next_after(0) == size - 1
   expect set_of(size, [0]).previous_before(size - 1) == 0
 }
