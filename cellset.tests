@@ -72,10 +72,23 @@ test "a search can start outside the range" {
   }
 }
 
+// From two levels to six.
+const depth_sizes = [2, 64, 65, 4096, 4097, 262_144, 262_145, 1 << 24, (1 << 24) + 1, (1 << 30) + 1]
+
 test "a lone cell is found from the far end, at every depth" {
-  size = each(2, 64, 65, 4096, 4097, 1 << 18, (1 << 18) + 1, 1 << 24, (1 << 24) + 1, (1 << 30) + 1)
+  size = each(depth_sizes)
   expect set_of(size, [size - 1]).next_after(0) == size - 1
   expect set_of(size, [0]).previous_before(size - 1) == 0
+}
+
+test "a cleared cell leaves no trace for a search to follow, at every depth" {
+  size = each(depth_sizes)
+  var cells = set_of(size, [0, size - 1])
+  cells.clear(size - 1)
+  expect cells.next_after(0) is none and cells.last() == 0
+  cells.set(size - 1)
+  cells.clear(0)
+  expect cells.previous_before(size - 1) is none and cells.first() == size - 1
 }
 
 // Each gap gives another density, from every cell down to one cell in several summary words.
@@ -220,6 +233,9 @@ fn follow(size: Size, steps: [Step]) {
 
   expect model.members.all(cell => cells.has(cell))
   expect cells.words == model.words()
+
+  for cell in model.members { cells.clear(cell) }
+  expect cells.is_empty() and cells.words.all(word => word == 0)
 }
 
 type SmallSize = Int where 1 <= it <= 300
