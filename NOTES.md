@@ -10,3 +10,7 @@
 4. I can set and clear cells while I walk them, and each step sees the set as it is then.
 5. A search is a short climb and descent, however far away its answer is. Ten million mixed operations over a billion cells take seconds at most.
 6. The summaries of a large set add under two percent to the plain bitmap's memory.
+
+## Other rules
+- A set's size is fixed when it's made, and may be 0. If the machine can't give it the memory, the program stops as out of memory.
+- A set of up to 64 cells still has a summary word.
