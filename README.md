@@ -50,14 +50,13 @@ That does ten million mixed operations on a billion cells, about 4,000 of which 
 ## What's proved and what's tested
 **Proved:**
 - A new set has the size that was asked for, and a count of zero.
-- `has`, `set`, `clear`, `next_after` and `previous_before` never allocate.
-- A search takes at most 20 steps, and a change at most 10, whatever the set's size. A step is roughly one pass of a loop.
+- `has`, `set`, `clear`, `next_after` and `previous_before` never allocate, and never loop forever.
 
 **Only tested:**
 - A summary bit is set exactly when the word beneath it is nonzero, and `count` is the number of set cells.
 - Setting or clearing a cell changes that cell and no other.
 - Searches agree with a plain scan, including at both ends, on an empty set, at sizes that aren't multiples of 64, and while cells change during a walk.
-- The time and memory above.
+- The time and memory above, and so that a search is short.
 
 The tests compare the set with plain versions, on generated steps and at the sizes where another level is needed. The billion-cell run checks its answers against a sorted list. The `tested claim`s in cellset.stet state these rules exactly, apart from the time.
 

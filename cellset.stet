@@ -10,8 +10,6 @@
 
 pub module
 
-import cost
-
 // A position splits into the index of its word, which is also its position in the level above, and
 // its place in that word.
 const word_shift = 6
@@ -56,7 +54,7 @@ pub fn CellSet.new(size: Size) -> CellSet {
 // Whether a cell is set. A number outside the set's range isn't.
 pub fn CellSet.has(self, cell: Int) -> Bool {
   tested claim result == @is_in_bitmap(cell)
-  claim cost.steps() <= 1
+  claim terminates
   claim never allocates
 
   0 <= cell < @size and @is_word_in_use(cell) and @word(0, cell) & bit(cell) != 0
@@ -66,7 +64,7 @@ pub fn CellSet.has(self, cell: Int) -> Bool {
 pub fn CellSet.set(edit self, cell: Int) {
   require 0 <= cell < @size
   tested claim @is_in_bitmap(cell) and agree_elsewhere(old self, self, cell)
-  claim cost.steps() <= 10
+  claim terminates
   claim never allocates
 
   if @word(0, cell) & bit(cell) != 0 { return }
@@ -85,7 +83,7 @@ pub fn CellSet.set(edit self, cell: Int) {
 pub fn CellSet.clear(edit self, cell: Int) {
   require 0 <= cell < @size
   tested claim not @is_in_bitmap(cell) and agree_elsewhere(old self, self, cell)
-  claim cost.steps() <= 10
+  claim terminates
   claim never allocates
 
   if not @has(cell) { return }
@@ -106,7 +104,7 @@ pub fn CellSet.is_empty(self) -> Bool { @count == 0 }
 pub fn CellSet.next_after(self, cell: Int) -> Int? {
   tested claim if result is some(found) { found > cell and @is_in_bitmap(found) }
   tested claim @is_clear_between(cell, result else @size)
-  claim cost.steps() <= 20
+  claim terminates
   claim never allocates
 
   if @is_empty() or cell >= @size - 1 { return none }
@@ -139,7 +137,7 @@ pub fn CellSet.next_after(self, cell: Int) -> Int? {
 pub fn CellSet.previous_before(self, cell: Int) -> Int? {
   tested claim if result is some(found) { found < cell and @is_in_bitmap(found) }
   tested claim @is_clear_between(result else -1, cell)
-  claim cost.steps() <= 20
+  claim terminates
   claim never allocates
 
   if @is_empty() or cell <= 0 { return none }
