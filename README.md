@@ -56,7 +56,7 @@ That does ten million mixed operations on a billion cells, about 4,000 of which 
 - A summary bit is set exactly when the word beneath it is nonzero, and `count` is the number of set cells.
 - Setting or clearing a cell changes that cell and no other.
 - Searches agree with a plain scan, including at both ends, on an empty set, at sizes that aren't multiples of 64, and while cells change during a walk.
-- The time and memory above, and so that a search is short.
+- The time and memory above.
 
 The tests compare the set with plain versions, on generated steps and at the sizes where another level is needed. The billion-cell run checks its answers against a sorted list. The `tested claim`s in cellset.stet state these rules exactly, apart from the time.
 

@@ -36,7 +36,7 @@ pub type CellSet {
 
 // Makes a set of `size` cells, all clear. This is the only call that allocates.
 pub fn CellSet.new(size: Size) -> CellSet {
-  claim result.size == size and result.is_empty()
+  claim result.size == size and result.count == 0 and result.is_empty()
 
   // Even a bitmap of one word gets a summary, so that other code can count on having one.
   var starts: [Size; max_levels + 1] = [0; max_levels + 1]
