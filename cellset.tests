@@ -36,11 +36,11 @@ test "a cell outside the range can't be set or cleared" {
 test "a summary bit stays set until the last cell beneath it is cleared" {
   // These 130 cells take three words, and the fourth word is their summary.
   var cells = set_of(130, [64, 65, 129])
-  expect cells.words == [0, 0b11, 0b10, 0b110]
+  expect cells.layers.words == [0, 0b11, 0b10, 0b110]
   cells.clear(64)
-  expect cells.words == [0, 0b10, 0b10, 0b110]
+  expect cells.layers.words == [0, 0b10, 0b10, 0b110]
   cells.clear(65)
-  expect cells.words == [0, 0, 0b10, 0b100]
+  expect cells.layers.words == [0, 0, 0b10, 0b100]
 }
 
 test "a search passes over the cell that it starts from" {
@@ -232,10 +232,10 @@ fn follow(size: Size, steps: [Step]) {
   }
 
   expect model.members.all(cell => cells.has(cell))
-  expect cells.words == model.words()
+  expect cells.layers.words == model.words()
 
   for cell in model.members { cells.clear(cell) }
-  expect cells.is_empty() and cells.words.all(word => word == 0)
+  expect cells.is_empty() and cells.layers.words.all(word => word == 0)
 }
 
 type SmallSize = Int where 1 <= it <= 300

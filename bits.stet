@@ -1,0 +1,34 @@
+// Arithmetic on the 64-bit words of a bitmap.
+//
+// A position splits into the index of its word, which is also its position in the summary above,
+// and its place in that word.
+
+pub const word_shift = 6
+pub const place_mask = 63
+
+pub fn bit(position: Size) -> u64 { u64(1) << (position & place_mask) }
+
+// In a sparse set it's hard to predict whether a word is empty. These two let the answer choose
+// bits, which costs much less than a branch that's often guessed wrong.
+pub fn bit_if(is_wanted: Bool, position: Size) -> u64 {
+  u64(Int(is_wanted)) << (position & place_mask)
+}
+
+pub fn all_bits_if(is_wanted: Bool) -> u64 { u64.wrap(-Int(is_wanted)) }
+
+pub fn bits_above(position: Size) -> u64 { ~u64(1) <<% (position & place_mask) }
+pub fn bits_below(position: Size) -> u64 { bit(position) - 1 }
+
+// Returns the position of the lowest bit of `word`, which is at `index` in its level. An empty word
+// here would mean that a summary was wrong.
+pub fn lowest_position(index: Size, word: u64) -> Int {
+  require word != 0
+
+  (index << word_shift) + word.trailing_zeros()
+}
+
+pub fn highest_position(index: Size, word: u64) -> Int {
+  require word != 0
+
+  (index << word_shift) + (place_mask - word.leading_zeros())
+}
