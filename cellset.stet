@@ -53,7 +53,7 @@ pub inline fn CellSet.clear(edit self, cell: Int) {
 
   if not @layers.has(cell) { return }
   @count -= 1
-  @layers.clear(cell)
+  @layers.clear_if(true, cell)
 }
 
 pub fn CellSet.is_empty(self) -> Bool { @count == 0 }

@@ -62,9 +62,9 @@ pub inline fn Layers.set(edit self, position: Size) {
   }
 }
 
-pub inline fn Layers.clear(edit self, position: Size) {
+pub inline fn Layers.clear_if(edit self, is_wanted: Bool, position: Size) {
   index = position >> word_shift
-  rest = @words[index] & ~bit(position)
+  rest = @words[index] & ~bit_if(is_wanted, position)
   @words[index] = rest
   var group = index >> word_shift
   edit summary = @words[@starts[1] + group]

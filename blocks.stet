@@ -1,0 +1,216 @@
+// A large bitmap whose nonzero parts are packed together in memory, so that a sparse one fits in
+// the cache, and the system never has to supply the rest of its pages.
+//
+// A block is 64 words of the bitmap, with the summary word above them. There's a slot for every
+// block, but a block only holds one while any of its cells is set. It takes the slot that was freed
+// last, which is probably still in the cache, and only takes a fresh one if none was freed.
+//
+// Blocks and slots are divided into sections of 65,536, and a block's slot is in its own section.
+// That lets 16 bits name a slot, which keeps the directory and the summaries under two percent of
+// the bitmap. Every cell that's passed in has to be below the size that it was made with.
+
+import ./bits {
+  all_bits_if, bit, bit_if, bits_above, bits_below, highest_position, lowest_position, place_mask,
+  word_shift,
+}
+import ./layers { Layers }
+
+const block_shift = 2 * word_shift
+const section_shift = 16
+const section_mask = (1 << section_shift) - 1
+
+pub type Blocks {
+  // The levels above the blocks' summaries. Its bitmap says which blocks have a cell set.
+  pub readonly in_use: Layers,
+  // For each block, its slot's offset in the section. It means nothing unless the block is in use.
+  directory: List<u16>,
+  // For each slot, 64 words of the bitmap. They're all zero in a free slot.
+  words: List<u64>,
+  // For each slot, the summary of its words, or if it's free, a link to the next free slot.
+  summaries: List<u64>,
+  // For each section, the offset of the first free slot.
+  first_free: List<u64>,
+}
+  tested claim @is_laid_out()
+  tested claim @summaries_are_exact()
+  tested claim @slots_are_accounted_for()
+
+pub fn Blocks.new(size: Size) -> Blocks {
+  blocks = size.ceil_div(1 << block_shift)
+  Blocks {
+    in_use: Layers(blocks),
+    directory: List.filled(blocks, u16(0)),
+    words: List.filled(blocks << word_shift, u64(0)),
+    summaries: List.filled(blocks, u64(0)),
+    first_free: List.filled(blocks.ceil_div(1 << section_shift), u64(0)),
+  }
+}
+
+pub inline fn Blocks.has(self, cell: Size) -> Bool {
+  block = cell >> block_shift
+  @in_use.has(block) and @words[word_in(@slot_of(block), cell >> word_shift)] & bit(cell) != 0
+}
+
+// Returns whether the cell was clear.
+pub inline fn Blocks.set(edit self, cell: Size) -> Bool {
+  block = cell >> block_shift
+  index = cell >> word_shift
+  if @in_use.has(block) {
+    slot = @slot_of(block)
+    @summaries[slot] |= bit(index)
+    edit word = @words[word_in(slot, index)]
+    was_clear = word & bit(cell) == 0
+    word |= bit(cell)
+    return was_clear
+  }
+
+  edit first_free = @first_free[block >> section_shift]
+  offset = u16(first_free)
+  fresh = slot_at(block, offset)
+  first_free = toggle_link(offset, @summaries[fresh])
+  @directory[block] = offset
+  @summaries[fresh] = bit(index)
+  @words[word_in(fresh, index)] = bit(cell)
+  @in_use.set(block)
+  true
+}
+
+// Returns whether the cell was set.
+pub inline fn Blocks.clear(edit self, cell: Size) -> Bool {
+  block = cell >> block_shift
+  if not @in_use.has(block) { return false }
+  index = cell >> word_shift
+  offset = @directory[block]
+  slot = slot_at(block, offset)
+  word = @words[word_in(slot, index)]
+  rest = word & ~bit(cell)
+  @words[word_in(slot, index)] = rest
+  summary = @summaries[slot] & ~bit_if(rest == 0, index)
+
+  // If that emptied the block, its slot goes to the front of the free list. A branch on that would
+  // be guessed wrong too often.
+  emptied = all_bits_if(summary == 0)
+  edit first_free = @first_free[block >> section_shift]
+  @summaries[slot] = summary | (toggle_link(offset, first_free) & emptied)
+  first_free ^= (first_free ^ u64(offset)) & emptied
+  @in_use.clear_if(summary == 0, block)
+  rest != word
+}
+
+// Returns the lowest set cell that's at least `start`.
+pub inline fn Blocks.first_from(self, start: Size) -> Int? {
+  block = start >> block_shift
+  if @in_use.has(block) {
+    slot = @slot_of(block)
+    index = start >> word_shift
+    rest = @words[word_in(slot, index)] & ~bits_below(start)
+    if rest != 0 { return lowest_position(index, rest) }
+    others = @summaries[slot] & bits_above(index)
+    if others != 0 { return @lowest_beneath(block, slot, others) }
+  }
+
+  found = try @in_use.next_after(block)
+  found_slot = @slot_of(found)
+  @lowest_beneath(found, found_slot, @summaries[found_slot])
+}
+
+inline fn Blocks.lowest_beneath(self, block: Size, slot: Size, summary: u64) -> Int {
+  index = lowest_position(block, summary)
+  lowest_position(index, @words[word_in(slot, index)])
+}
+
+// Returns the highest set cell that's at most `start`.
+pub inline fn Blocks.last_up_to(self, start: Size) -> Int? {
+  block = start >> block_shift
+  if @in_use.has(block) {
+    slot = @slot_of(block)
+    index = start >> word_shift
+    rest = @words[word_in(slot, index)] & ~bits_above(start)
+    if rest != 0 { return highest_position(index, rest) }
+    others = @summaries[slot] & bits_below(index)
+    if others != 0 { return @highest_beneath(block, slot, others) }
+  }
+
+  found = try @in_use.previous_before(block)
+  found_slot = @slot_of(found)
+  @highest_beneath(found, found_slot, @summaries[found_slot])
+}
+
+inline fn Blocks.highest_beneath(self, block: Size, slot: Size, summary: u64) -> Int {
+  index = highest_position(block, summary)
+  highest_position(index, @words[word_in(slot, index)])
+}
+
+pub fn Blocks.summary_bytes(self) -> Int { 8 * (@summaries.size + @in_use.words.size) }
+
+// All of the memory, including what the system hasn't had to supply yet.
+pub fn Blocks.total_bytes(self) -> Int {
+  @summary_bytes() + 8 * (@words.size + @first_free.size) + 2 * @directory.size
+}
+
+inline fn Blocks.slot_of(self, block: Size) -> Size { slot_at(block, @directory[block]) }
+
+fn slot_at(block: Size, offset: u16) -> Size { (block & ~section_mask) + Int(offset) }
+
+// Where the bitmap's word at `index` is kept, given its block's slot.
+fn word_in(slot: Size, index: Size) -> Int { (slot << word_shift) + (index & place_mask) }
+
+// Turns the next free offset into the link that a free slot stores, or a link back into the offset.
+// Zero links a slot to the one after it, so a new set's free lists don't need to be written.
+fn toggle_link(offset: u16, value: u64) -> u64 { value ^ (u64(offset) + 1) }
+
+// The claims are written in terms of these definitions, which share no code with the blocks.
+
+pub spec fn Blocks.is_bit_set(self, cell: Int) -> Bool {
+  @in_use.is_bit_set(0, cell / 4096)
+    and (@words[64 * @held_slot(cell / 4096) + cell / 64 % 64] >> (cell % 64)) & 1 == 1
+}
+
+// Free slots are counted too, so they have to be zero.
+pub spec fn Blocks.count(self) -> Int { @words.sum(word => word.count_ones()) }
+
+spec fn Blocks.held_slot(self, block: Int) -> Int {
+  block / 65_536 * 65_536 + Int(@directory[block])
+}
+
+spec fn Blocks.is_laid_out(self) -> Bool {
+  @directory.size == @in_use.size
+    and @summaries.size == @in_use.size
+    and @words.size == 64 * @in_use.size
+    and @first_free.size == (@in_use.size + 65_535) / 65_536
+}
+
+spec fn Blocks.summaries_are_exact(self) -> Bool {
+  every block in 0..@in_use.size {
+    not @in_use.is_bit_set(0, block) or @is_summary_exact(@held_slot(block))
+  }
+}
+
+spec fn Blocks.is_summary_exact(self, slot: Int) -> Bool {
+  slot < @summaries.size and @summaries[slot] != 0 and every place in 0..64 {
+    ((@summaries[slot] >> place) & 1 == 1) == (@words[64 * slot + place] != 0)
+  }
+}
+
+// Each slot is either held by just one block, or is empty and on its section's free list once.
+spec fn Blocks.slots_are_accounted_for(self) -> Bool {
+  var uses = List.filled(@summaries.size, 0)
+  for block in 0..@in_use.size {
+    if @in_use.is_bit_set(0, block) { uses[@held_slot(block)] += 1 }
+  }
+
+  for section, first in @first_free {
+    start = 65_536 * section
+    slots = min(@summaries.size - start, 65_536)
+    var offset = first
+    for _ in 0..slots {
+      if offset >= u64(slots) { break }
+      slot = start + Int(offset)
+      if @words[64 * slot..64 * slot + 64].any(word => word != 0) { return false }
+      uses[slot] += 1
+      offset = @summaries[slot] ^ (offset + 1)
+    }
+  }
+
+  uses.all(times => times == 1)
+}

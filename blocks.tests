@@ -1,0 +1,91 @@
+import random
+
+const block_cells = 4096
+const section_cells = 65_536 * block_cells
+
+test "blocks that are far apart are kept side by side" {
+  var blocks = Blocks(10 * block_cells)
+  expect blocks.set(9 * block_cells + 65) and blocks.set(3) and not blocks.set(3)
+  expect blocks.summaries[..3] == [0b10, 0b1, 0]
+  expect blocks.words[1] == 0b10 and blocks.words[64] == 0b1000
+}
+
+test "a block takes the slot that was freed last, and nothing of its old owner's" {
+  var blocks = Blocks(10 * block_cells)
+  for block in 0..3 { _ = blocks.set(block * block_cells + 7) }
+  expect blocks.clear(7) and blocks.clear(block_cells + 7)
+  for block in 5..8 { _ = blocks.set(block * block_cells + 8) }
+  expect blocks.directory[5..8] == [1, 0, 3]
+  expect not blocks.has(5 * block_cells + 7)
+
+  // Block 1 still names slot 1 in the directory, but that's block 5's now.
+  expect not blocks.has(block_cells + 8) and not blocks.clear(block_cells + 8)
+  expect blocks.first_from(block_cells) == 2 * block_cells + 7
+  expect blocks.last_up_to(2 * block_cells - 1) is none
+  expect blocks.has(5 * block_cells + 8)
+}
+
+test "cells that keep moving use no more slots than they need at one time" {
+  var rng = random.new(1), blocks = Blocks(200 * block_cells), cells = [0; 5]
+  for step in 0..500 {
+    _ = blocks.clear(cells[step % 5])
+    cells[step % 5] = rng.below(200 * block_cells)
+    _ = blocks.set(cells[step % 5])
+  }
+
+  expect blocks.directory.all(offset => offset < 5)
+}
+
+// The second section has just three slots, and the first uses every offset that 16 bits can hold.
+test "every block can be in use at once, and again after they've all been freed" {
+  set_time_limit(120s)
+  count = 65_536 + 3
+  var rng = random.new(1), blocks = Blocks(section_cells + 2 * block_cells + 1)
+  var cells =
+    List.filled_by(count, block => block * block_cells + (count - 1 - block) % block_cells)
+  for _ in 0..2 {
+    rng.shuffle(edit cells)
+    for cell in cells { expect blocks.set(cell) }
+
+    // A slot that's freed in a full section is the only one that it has to give.
+    for cell in [cells[0], section_cells + 2] { expect blocks.clear(cell) and blocks.set(cell) }
+
+    var from = 0
+    for cell in cells.sorted() {
+      expect blocks.first_from(from) == cell
+      from = cell + 1
+    }
+
+    rng.shuffle(edit cells)
+    for cell in cells { expect blocks.clear(cell) }
+    expect blocks.first_from(0) is none
+  }
+}
+
+// With so few places, cells often share a word or a block, and often lie at the edge of one.
+type Place = Int where 0 <= it < 4
+type Step { is_setting: Bool, block: Place, word: Place, bit: Place }
+type Steps = List<Step> where it.size <= 40
+
+test "blocks agree with a plain set" (steps: Steps) {
+  edges = [0, 1, 62, 63]
+  var blocks = Blocks(4 * block_cells), members = Set<Int>()
+  for step in steps {
+    cell = step.block * block_cells + edges[step.word] * 64 + edges[step.bit]
+    if step.is_setting {
+      expect blocks.set(cell) == not members.has(cell)
+      members.add(cell)
+    } else {
+      // Clearing a member whenever there's one in the block keeps slots changing hands.
+      cleared = members.keys().first_where(other => other / block_cells == step.block) else cell
+      expect blocks.clear(cleared) == members.has(cleared)
+      _ = members.swap_remove(cleared)
+    }
+
+    for near in max(cell - 1, 0)..min(cell + 2, 4 * block_cells) {
+      expect blocks.has(near) == members.has(near)
+      expect blocks.first_from(near) == members.keys().filter(other => other >= near).min()
+      expect blocks.last_up_to(near) == members.keys().filter(other => other <= near).max()
+    }
+  }
+}
