@@ -23,17 +23,17 @@ pub type Blocks {
   // The levels above the blocks' summaries. Its bitmap says which blocks have a cell set.
   pub readonly in_use: Layers,
   // For each block, its slot's offset in the section. It means nothing unless the block is in use.
-  directory: List<u16>,
+  pub readonly directory: List<u16>,
   // For each slot, 64 words of the bitmap. They're all zero in a free slot.
-  words: List<u64>,
+  pub readonly words: List<u64>,
   // For each slot, the summary of its words, or if it's free, a link to the next free slot.
-  summaries: List<u64>,
+  pub readonly summaries: List<u64>,
   // For each section, the offset of the first free slot.
   first_free: List<u64>,
 }
   tested claim @is_laid_out()
   tested claim @summaries_are_exact()
-  tested claim @slots_are_accounted_for()
+  tested claim @slots_are_distinct()
 
 pub fn Blocks.new(size: Size) -> Blocks {
   blocks = size.ceil_div(1 << block_shift)
@@ -143,8 +143,7 @@ inline fn Blocks.highest_beneath(self, block: Size, slot: Size, summary: u64) ->
 
 pub fn Blocks.summary_bytes(self) -> Int { 8 * (@summaries.size + @in_use.words.size) }
 
-// All of the memory, including what the system hasn't had to supply yet.
-pub fn Blocks.total_bytes(self) -> Int {
+pub fn Blocks.reserved_bytes(self) -> Int {
   @summary_bytes() + 8 * (@words.size + @first_free.size) + 2 * @directory.size
 }
 
@@ -192,25 +191,10 @@ spec fn Blocks.is_summary_exact(self, slot: Int) -> Bool {
   }
 }
 
-// Each slot is either held by just one block, or is empty and on its section's free list once.
-spec fn Blocks.slots_are_accounted_for(self) -> Bool {
-  var uses = List.filled(@summaries.size, 0)
-  for block in 0..@in_use.size {
-    if @in_use.is_bit_set(0, block) { uses[@held_slot(block)] += 1 }
-  }
-
-  for section, first in @first_free {
-    start = 65_536 * section
-    slots = min(@summaries.size - start, 65_536)
-    var offset = first
-    for _ in 0..slots {
-      if offset >= u64(slots) { break }
-      slot = start + Int(offset)
-      if @words[64 * slot..64 * slot + 64].any(word => word != 0) { return false }
-      uses[slot] += 1
-      offset = @summaries[slot] ^ (offset + 1)
+spec fn Blocks.slots_are_distinct(self) -> Bool {
+  every block in 0..@in_use.size {
+    not @in_use.is_bit_set(0, block) or every other in 0..block {
+      not @in_use.is_bit_set(0, other) or @held_slot(other) != @held_slot(block)
     }
   }
-
-  uses.all(times => times == 1)
 }

@@ -50,6 +50,7 @@ test "every block can be in use at once, and again after they've all been freed"
     // A slot that's freed in a full section is the only one that it has to give.
     for cell in [cells[0], section_cells + 2] { expect blocks.clear(cell) and blocks.set(cell) }
 
+    expect blocks.slots_are_accounted_for()
     var from = 0
     for cell in cells.sorted() {
       expect blocks.first_from(from) == cell
@@ -58,7 +59,7 @@ test "every block can be in use at once, and again after they've all been freed"
 
     rng.shuffle(edit cells)
     for cell in cells { expect blocks.clear(cell) }
-    expect blocks.first_from(0) is none
+    expect blocks.first_from(0) is none and blocks.slots_are_accounted_for()
   }
 }
 
@@ -82,10 +83,34 @@ test "blocks agree with a plain set" (steps: Steps) {
       _ = members.swap_remove(cleared)
     }
 
+    expect blocks.slots_are_accounted_for()
     for near in max(cell - 1, 0)..min(cell + 2, 4 * block_cells) {
       expect blocks.has(near) == members.has(near)
       expect blocks.first_from(near) == members.keys().filter(other => other >= near).min()
       expect blocks.last_up_to(near) == members.keys().filter(other => other <= near).max()
     }
   }
+}
+
+// Each slot is either held by just one block, or is empty and on its section's free list once.
+fn Blocks.slots_are_accounted_for(self) -> Bool {
+  var uses = List.filled(@summaries.size, 0)
+  for block in 0..@in_use.size {
+    if @in_use.has(block) { uses[block / 65_536 * 65_536 + Int(@directory[block])] += 1 }
+  }
+
+  for section, first in @first_free {
+    start = 65_536 * section
+    slots = min(@summaries.size - start, 65_536)
+    var offset = first
+    for _ in 0..slots {
+      if offset >= u64(slots) { break }
+      slot = start + Int(offset)
+      if @words[64 * slot..64 * slot + 64].any(word => word != 0) { return false }
+      uses[slot] += 1
+      offset = @summaries[slot] ^ (offset + 1)
+    }
+  }
+
+  uses.all(times => times == 1)
 }

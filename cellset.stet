@@ -7,21 +7,32 @@
 //
 //   level    4    3      2        1           0
 //   words    1   60  3,815  244,141  15,625,000
+//
+// A small set keeps its levels end to end (layers.stet). A large one has the same levels, but packs
+// the parts of the lowest two that are in use (blocks.stet).
 
 pub module
 
+import ./blocks { Blocks }
 import ./layers { Layers }
 
+// A bitmap of up to 4 MB gains little by packing, and its directory could take what's added to it
+// past two percent.
+const max_flat_size = 1 << 25
+
+type Bitmap = flat(Layers) | packed(Blocks)
+
 // The cells are numbered from 0 to size - 1, and `count` of them are set.
-pub type CellSet { pub readonly size: Size, pub readonly count: Size, layers: Layers }
-  tested claim @layers.size == @size
-  tested claim @count == @layers.count()
+pub type CellSet { pub readonly size: Size, pub readonly count: Size, bitmap: Bitmap }
+  tested claim @bitmap.has_room_for(@size)
+  tested claim @count == @bitmap.count()
 
 // Makes a set of `size` cells, all clear. This is the only call that allocates.
 pub fn CellSet.new(size: Size) -> CellSet {
   tested claim result.size == size and result.count == 0 and result.is_empty()
 
-  CellSet { size, count: 0, layers: Layers(size) }
+  bitmap: Bitmap = if size <= max_flat_size { :flat(Layers(size)) } else { :packed(Blocks(size)) }
+  CellSet { size, count: 0, bitmap }
 }
 
 // Whether a cell is set. A number outside the set's range isn't.
@@ -30,7 +41,11 @@ pub inline fn CellSet.has(self, cell: Int) -> Bool {
   claim terminates
   claim never allocates
 
-  0 <= cell < @size and @layers.has(cell)
+  if not 0 <= cell < @size { return false }
+  match @bitmap {
+    :flat(layers) => layers.has(cell)
+    :packed(blocks) => blocks.has(cell)
+  }
 }
 
 // Sets a cell, if it isn't set already. It panics if the cell is outside the set's range.
@@ -40,8 +55,13 @@ pub inline fn CellSet.set(edit self, cell: Int) {
   claim terminates
   claim never allocates
 
-  @count += Int(not @layers.has(cell))
-  @layers.set(cell)
+  match edit @bitmap {
+    :flat(layers) => {
+      @count += Int(not layers.has(cell))
+      layers.set(cell)
+    }
+    :packed(blocks) => @count += Int(blocks.set(cell))
+  }
 }
 
 // Clears a cell, if it isn't clear already. It panics if the cell is outside the set's range.
@@ -51,9 +71,13 @@ pub inline fn CellSet.clear(edit self, cell: Int) {
   claim terminates
   claim never allocates
 
-  if not @layers.has(cell) { return }
-  @count -= 1
-  @layers.clear_if(true, cell)
+  match edit @bitmap {
+    :flat(layers) => {
+      @count -= Int(layers.has(cell))
+      layers.clear_if(true, cell)
+    }
+    :packed(blocks) => @count -= Int(blocks.clear(cell))
+  }
 }
 
 pub fn CellSet.is_empty(self) -> Bool { @count == 0 }
@@ -67,7 +91,11 @@ pub inline fn CellSet.next_after(self, cell: Int) -> Int? {
   claim never allocates
 
   if @is_empty() or cell >= @size - 1 { return none }
-  @layers.first_from(max(cell + 1, 0))
+  start = max(cell + 1, 0)
+  match @bitmap {
+    :flat(layers) => layers.first_from(start)
+    :packed(blocks) => blocks.first_from(start)
+  }
 }
 
 // Returns the highest set cell below `cell`, which needn't be set itself, or even in range.
@@ -78,7 +106,11 @@ pub inline fn CellSet.previous_before(self, cell: Int) -> Int? {
   claim never allocates
 
   if @is_empty() or cell <= 0 { return none }
-  @layers.last_up_to(min(cell, @size) - 1)
+  start = min(cell, @size) - 1
+  match @bitmap {
+    :flat(layers) => layers.last_up_to(start)
+    :packed(blocks) => blocks.last_up_to(start)
+  }
 }
 
 // Returns the lowest set cell.
@@ -95,13 +127,44 @@ pub fn CellSet.bitmap_bytes(self) -> Int { 8 * @size.ceil_div(64) }
 pub fn CellSet.summary_bytes(self) -> Int {
   tested claim if @size > 28_800 { 100 * result < 2 * @bitmap_bytes() }
 
-  @layers.summary_bytes()
+  match @bitmap {
+    :flat(layers) => layers.summary_bytes()
+    :packed(blocks) => blocks.summary_bytes()
+  }
+}
+
+// All of the memory that the set reserves: the bitmap, the summaries, and a large set's directory.
+// A large set only writes to as much of it as it has needed at one time.
+pub fn CellSet.reserved_bytes(self) -> Int {
+  tested claim if @size > 28_800 { 100 * result < 102 * @bitmap_bytes() }
+
+  match @bitmap {
+    :flat(layers) => 8 * layers.words.size
+    :packed(blocks) => blocks.reserved_bytes()
+  }
 }
 
 // The claims above are written in terms of these definitions, which share no code with the set.
 
 spec fn CellSet.is_in_bitmap(self, cell: Int) -> Bool {
-  0 <= cell < @size and @layers.is_bit_set(0, cell)
+  0 <= cell < @size and match @bitmap {
+    :flat(layers) => layers.is_bit_set(0, cell)
+    :packed(blocks) => blocks.is_bit_set(cell)
+  }
+}
+
+spec fn Bitmap.has_room_for(self, size: Int) -> Bool {
+  match self {
+    :flat(layers) => layers.size == size
+    :packed(blocks) => blocks.in_use.size == (size + 4095) / 4096
+  }
+}
+
+spec fn Bitmap.count(self) -> Int {
+  match self {
+    :flat(layers) => layers.count()
+    :packed(blocks) => blocks.count()
+  }
 }
 
 spec fn CellSet.is_clear_between(self, low: Int, high: Int) -> Bool {

@@ -1,9 +1,10 @@
 import random
 import sim
 import tasks
+import ./blocks { Blocks }
 
 test "a cell stays as it was last left" {
-  var cells = CellSet(100)
+  var cells = any_empty_set(100)
   expect cells.is_empty() and not cells.has(70)
   cells.set(70)
   cells.set(70)
@@ -27,20 +28,22 @@ test "a cell outside the range can't be set or cleared" {
   sim.allow_panics(1)
   cell = each(-1, 100, 127, 128)
   is_setting = each(true, false)
+  is_packed = each(false, true)
   expect tasks.isolated(() => {
-    var cells = CellSet(100)
+    var cells = if is_packed { packed_set(100) } else { CellSet(100) }
     if is_setting { cells.set(cell) } else { cells.clear(cell) }
   }) fails tasks.StopReport { .. }
 }
 
 test "a summary bit stays set until the last cell beneath it is cleared" {
   // These 130 cells take three words, and the fourth word is their summary.
-  var cells = set_of(130, [64, 65, 129])
-  expect cells.layers.words == [0, 0b11, 0b10, 0b110]
+  var cells = CellSet(130)
+  for cell in [64, 65, 129] { cells.set(cell) }
+  expect cells.words() == [0, 0b11, 0b10, 0b110]
   cells.clear(64)
-  expect cells.layers.words == [0, 0b10, 0b10, 0b110]
+  expect cells.words() == [0, 0b10, 0b10, 0b110]
   cells.clear(65)
-  expect cells.layers.words == [0, 0, 0b10, 0b100]
+  expect cells.words() == [0, 0, 0b10, 0b100]
 }
 
 test "a search passes over the cell that it starts from" {
@@ -53,7 +56,7 @@ test "a search passes over the cell that it starts from" {
 
 test "a search of an empty set finds nothing" {
   size = each(0, 1, 64, 65, 4097)
-  cells = CellSet(size)
+  cells = any_empty_set(size)
   expect cells.first() is none and cells.last() is none
   for from in [Int.min_value(), -2, -1, 0, 1, size - 1, size, Int.max_value()] {
     expect cells.next_after(from) is none and cells.previous_before(from) is none
@@ -97,7 +100,7 @@ test "a search from every cell agrees with a plain scan" {
   gap = each(1, 2, 50, 700, 9000)
   var rng = random.new(u64(size * gap))
   is_set = List.filled_by(size, _ => rng.below(gap) == 0)
-  var cells = CellSet(size)
+  var cells = any_empty_set(size)
   for cell in 0..size {
     if is_set[cell] { cells.set(cell) }
   }
@@ -150,8 +153,52 @@ test "the summaries add under two percent to a set of more than 28,800 cells" {
   }
 }
 
+// A packed set rounds its bitmap up to whole blocks, which costs most just past a block's end.
+test "all that a large set adds to the plain bitmap is under two percent" {
+  size = each(max_flat_size, max_flat_size + 1, max_flat_size + 4097, (1 << 28) + 1, 1_000_000_000)
+  cells = CellSet(size)
+  expect cells.reserved_bytes() >= cells.bitmap_bytes() + cells.summary_bytes()
+  expect 100 * cells.reserved_bytes() < 102 * (size / 8)
+}
+
+test "packing doesn't change the size of the summaries" {
+  cells = CellSet(1_000_000_000)
+  expect cells.bitmap is :packed(_)
+  expect cells.bitmap_bytes() == 8 * 15_625_000
+  expect cells.summary_bytes() == 8 * (244_141 + 3815 + 60 + 1)
+}
+
+// Only large sets are packed, but a small one is much quicker to check in full.
+fn packed_set(size: Size) -> CellSet { CellSet { size, count: 0, bitmap: :packed(Blocks(size)) } }
+
+// The test runs once with the layout that callers get, and once packed.
+fn any_empty_set(size: Size) -> CellSet {
+  if each(false, true) { packed_set(size) } else { CellSet(size) }
+}
+
+// Every level, end to end, with a packed set's blocks put back in order.
+fn CellSet.words(self) -> List<u64> {
+  match @bitmap {
+    :flat(layers) => layers.words
+    :packed(blocks) => {
+      var bitmap = List.filled(blocks.words.size, u64(0))
+      var summaries = List.filled(blocks.summaries.size, u64(0))
+      for block, offset in blocks.directory {
+        if not blocks.in_use.has(block) { continue }
+        slot = block / 65_536 * 65_536 + Int(offset)
+        summaries[block] = blocks.summaries[slot]
+        bitmap[64 * block..64 * block + 64].copy_from(blocks.words[64 * slot..64 * slot + 64])
+      }
+
+      expect bitmap[(@size + 63) / 64..].all(word => word == 0)
+      bitmap.truncate((@size + 63) / 64)
+      bitmap + summaries + blocks.in_use.words
+    }
+  }
+}
+
 fn set_of(size: Size, members: [Int]) -> CellSet {
-  var cells = CellSet(size)
+  var cells = any_empty_set(size)
   for cell in members { cells.set(cell) }
   cells
 }
@@ -166,10 +213,10 @@ fn Model.previous_before(self, cell: Int) -> Int? {
 }
 
 // Builds every level from scratch.
-fn Model.words(self) -> List<u64> {
+fn Model.words(self, min_levels: Int) -> List<u64> {
   var level = List.filled((@size + 63) / 64, u64(0))
   for cell in @members { level[cell / 64] += u64(2).pow(cell % 64) }
-  var all = copy level
+  var all = copy level, levels = 1
   loop {
     var summary = List.filled((level.size + 63) / 64, u64(0))
     for index, word in level {
@@ -177,7 +224,8 @@ fn Model.words(self) -> List<u64> {
     }
 
     all.extend(summary)
-    if summary.size <= 1 { return all }
+    levels += 1
+    if summary.size <= 1 and levels >= min_levels { return all }
     level = summary
   }
 }
@@ -202,8 +250,9 @@ fn Pick.cell(self, size: Size) -> Int {
 type Step = set(Pick) | clear(Pick) | clear_member(u8)
 
 // Takes the steps in a set and in the model, and compares the two after each.
-fn follow(size: Size, steps: [Step]) {
-  var cells = CellSet(size), model = Model { size }
+fn follow(take empty: CellSet, steps: [Step]) {
+  size = empty.size
+  var cells = empty, model = Model { size }
   for step in steps {
     cell = match step {
       :set(pick) | :clear(pick) => pick.cell(size)
@@ -232,23 +281,37 @@ fn follow(size: Size, steps: [Step]) {
   }
 
   expect model.members.all(cell => cells.has(cell))
-  expect cells.layers.words == model.words()
+  expect cells.words() == model.words(if cells.bitmap is :packed(_) { 4 } else { 2 })
 
   for cell in model.members { cells.clear(cell) }
-  expect cells.is_empty() and cells.layers.words.all(word => word == 0)
+  expect cells.is_empty() and cells.words().all(word => word == 0)
 }
 
 type SmallSize = Int where 1 <= it <= 300
 type Steps = List<Step> where it.size <= 32
 
-test "a small set agrees with the model" (size: SmallSize, steps: Steps) { follow(size, steps) }
+test "a small set agrees with the model" (size: SmallSize, steps: Steps) {
+  follow(CellSet(size), steps)
+  follow(packed_set(size), steps)
+}
 
 // The sizes are on each side of those that need another level. A large set is slow to compare, so
 // each gets one long run and not many short ones.
 test "a deep set agrees with the model" {
+  set_time_limit(120s)
   size = each(4095, 4096, 4097, 262_143, 262_144, 262_145, 16_777_215, 16_777_216, 16_777_217)
-  var rng = random.new(u64(size))
-  follow(size, List.filled_by(600, _ => random_step(edit rng)))
+  follow_at_random(CellSet(size))
+}
+
+test "a packed set agrees with the model" {
+  set_time_limit(120s)
+  follow_at_random(packed_set(each(4097, 262_145, max_flat_size + 1)))
+}
+
+fn follow_at_random(take empty: CellSet) {
+  var rng = random.new(u64(empty.size))
+  steps = List.filled_by(600, _ => random_step(edit rng))
+  follow(empty, steps)
 }
 
 // Clearing is as likely as setting, so words at every level keep filling and emptying.
