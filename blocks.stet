@@ -7,7 +7,7 @@
 //
 // Blocks and slots are divided into sections of 65,536, and a block's slot is in its own section.
 // That lets 16 bits name a slot, which keeps the directory and the summaries under two percent of
-// the bitmap. Every cell that's passed in has to be below the size that it was made with.
+// the bitmap.
 
 import ./bits {
   all_bits_if, bit, bit_if, bits_above, bits_below, highest_position, lowest_position, place_mask,
@@ -16,6 +16,7 @@ import ./bits {
 import ./layers { Layers }
 
 const block_shift = 2 * word_shift
+const block_cells = 1 << block_shift
 const section_shift = 16
 const section_mask = (1 << section_shift) - 1
 
@@ -31,12 +32,15 @@ pub type Blocks {
   // For each section, the offset of the first free slot.
   first_free: List<u64>,
 }
-  tested claim @is_laid_out()
+  where directory.size == in_use.size
+    and summaries.size == in_use.size
+    and words.size == 64 * in_use.size
+    and first_free.size == (in_use.size + section_mask) >> section_shift
   tested claim @summaries_are_exact()
   tested claim @slots_are_distinct()
 
 pub fn Blocks.new(size: Size) -> Blocks {
-  blocks = size.ceil_div(1 << block_shift)
+  blocks = size.ceil_div(block_cells)
   Blocks {
     in_use: Layers(blocks),
     directory: List.filled(blocks, u16(0)),
@@ -47,12 +51,16 @@ pub fn Blocks.new(size: Size) -> Blocks {
 }
 
 pub inline fn Blocks.has(self, cell: Size) -> Bool {
+  require cell < @capacity()
+
   block = cell >> block_shift
   @in_use.has(block) and @words[word_in(@slot_of(block), cell >> word_shift)] & bit(cell) != 0
 }
 
 // Returns whether the cell was clear.
 pub inline fn Blocks.set(edit self, cell: Size) -> Bool {
+  require cell < @capacity()
+
   block = cell >> block_shift
   index = cell >> word_shift
   if @in_use.has(block) {
@@ -77,6 +85,8 @@ pub inline fn Blocks.set(edit self, cell: Size) -> Bool {
 
 // Returns whether the cell was set.
 pub inline fn Blocks.clear(edit self, cell: Size) -> Bool {
+  require cell < @capacity()
+
   block = cell >> block_shift
   if not @in_use.has(block) { return false }
   index = cell >> word_shift
@@ -85,7 +95,8 @@ pub inline fn Blocks.clear(edit self, cell: Size) -> Bool {
   word = @words[word_in(slot, index)]
   rest = word & ~bit(cell)
   @words[word_in(slot, index)] = rest
-  summary = @summaries[slot] & ~bit_if(rest == 0, index)
+  if rest != 0 { return rest != word }
+  summary = @summaries[slot] & ~bit(index)
 
   // If that emptied the block, its slot goes to the front of the free list. A branch on that would
   // be guessed wrong too often.
@@ -99,6 +110,8 @@ pub inline fn Blocks.clear(edit self, cell: Size) -> Bool {
 
 // Returns the lowest set cell that's at least `start`.
 pub inline fn Blocks.first_from(self, start: Size) -> Int? {
+  require start < @capacity()
+
   block = start >> block_shift
   if @in_use.has(block) {
     slot = @slot_of(block)
@@ -114,13 +127,15 @@ pub inline fn Blocks.first_from(self, start: Size) -> Int? {
   @lowest_beneath(found, found_slot, @summaries[found_slot])
 }
 
-inline fn Blocks.lowest_beneath(self, block: Size, slot: Size, summary: u64) -> Int {
+fn Blocks.lowest_beneath(self, block: Size, slot: Size, summary: u64) -> Int {
   index = lowest_position(block, summary)
   lowest_position(index, @words[word_in(slot, index)])
 }
 
 // Returns the highest set cell that's at most `start`.
 pub inline fn Blocks.last_up_to(self, start: Size) -> Int? {
+  require start < @capacity()
+
   block = start >> block_shift
   if @in_use.has(block) {
     slot = @slot_of(block)
@@ -136,10 +151,13 @@ pub inline fn Blocks.last_up_to(self, start: Size) -> Int? {
   @highest_beneath(found, found_slot, @summaries[found_slot])
 }
 
-inline fn Blocks.highest_beneath(self, block: Size, slot: Size, summary: u64) -> Int {
+fn Blocks.highest_beneath(self, block: Size, slot: Size, summary: u64) -> Int {
   index = highest_position(block, summary)
   highest_position(index, @words[word_in(slot, index)])
 }
+
+// The number of cells, rounded up to whole blocks.
+pub fn Blocks.capacity(self) -> Int { @in_use.size * block_cells }
 
 pub fn Blocks.summary_bytes(self) -> Int { 8 * (@summaries.size + @in_use.words.size) }
 
@@ -147,7 +165,7 @@ pub fn Blocks.reserved_bytes(self) -> Int {
   @summary_bytes() + 8 * (@words.size + @first_free.size) + 2 * @directory.size
 }
 
-inline fn Blocks.slot_of(self, block: Size) -> Size { slot_at(block, @directory[block]) }
+fn Blocks.slot_of(self, block: Size) -> Size { slot_at(block, @directory[block]) }
 
 fn slot_at(block: Size, offset: u16) -> Size { (block & ~section_mask) + Int(offset) }
 
@@ -170,13 +188,6 @@ pub spec fn Blocks.count(self) -> Int { @words.sum(word => word.count_ones()) }
 
 spec fn Blocks.held_slot(self, block: Int) -> Int {
   block / 65_536 * 65_536 + Int(@directory[block])
-}
-
-spec fn Blocks.is_laid_out(self) -> Bool {
-  @directory.size == @in_use.size
-    and @summaries.size == @in_use.size
-    and @words.size == 64 * @in_use.size
-    and @first_free.size == (@in_use.size + 65_535) / 65_536
 }
 
 spec fn Blocks.summaries_are_exact(self) -> Bool {

@@ -1,6 +1,5 @@
 import random
 
-const block_cells = 4096
 const section_cells = 65_536 * block_cells
 
 test "blocks that are far apart are kept side by side" {

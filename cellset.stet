@@ -22,13 +22,21 @@ const max_flat_size = 1 << 25
 
 type Bitmap = flat(Layers) | packed(Blocks)
 
+fn Bitmap.capacity(self) -> Int {
+  match self {
+    :flat(layers) => layers.size
+    :packed(blocks) => blocks.capacity()
+  }
+}
+
 // The cells are numbered from 0 to size - 1, and `count` of them are set.
 pub type CellSet { pub readonly size: Size, pub readonly count: Size, bitmap: Bitmap }
+  where size <= bitmap.capacity()
   tested claim @bitmap.has_room_for(@size)
   tested claim @count == @bitmap.count()
 
 // Makes a set of `size` cells, all clear. This is the only call that allocates.
-pub fn CellSet.new(size: Size) -> CellSet {
+pub inline fn CellSet.new(size: Size) -> CellSet {
   tested claim result.size == size and result.count == 0 and result.is_empty()
 
   bitmap: Bitmap = if size <= max_flat_size { :flat(Layers(size)) } else { :packed(Blocks(size)) }

@@ -3,12 +3,13 @@
 // Level 0 is the bitmap. Each level above it has one bit for each word of the level below, which is
 // set exactly when that word is nonzero. The 64 words beneath one word of level 1 are a group.
 //
-// Each call does the lowest two levels without branching on what they hold, and only loops over the
-// rest when a whole group is empty. Every position that's passed in has to be below `size`.
+// The lowest two levels are written out, and are mostly inlined. The loops over the rest only run
+// when a whole group is empty, and are kept out of line so that callers' own loops stay small.
 
 import ./bits {
   all_bits_if, bit, bit_if, bits_above, bits_below, highest_position, lowest_position, word_shift,
 }
+import hint
 
 // Each level uses up six bits of a position, and a Size has 56.
 const max_levels = 10
@@ -23,10 +24,13 @@ pub type Layers {
   starts: [Size; max_levels + 1],
   levels: Levels,
 }
+  where size <= 64 * starts[1]
+    and starts[1] <= words.size
+    and size <= 4096 * (words.size - starts[1])
   tested claim @is_laid_out()
   tested claim @summaries_are_exact()
 
-pub fn Layers.new(size: Size) -> Layers {
+pub inline fn Layers.new(size: Size) -> Layers {
   // Even a bitmap of one word gets a summary, so that other code can count on having one.
   var starts: [Size; max_levels + 1] = [0; max_levels + 1]
   var levels = 0, bits = size
@@ -41,69 +45,100 @@ pub fn Layers.new(size: Size) -> Layers {
 }
 
 pub inline fn Layers.has(self, position: Size) -> Bool {
+  require position < @size
+
   @words[position >> word_shift] & bit(position) != 0
 }
 
 pub inline fn Layers.set(edit self, position: Size) {
+  require position < @size
+
   index = position >> word_shift
   @words[index] |= bit(position)
-  var group = index >> word_shift
+  group = index >> word_shift
   edit summary = @words[@starts[1] + group]
   was_group_in_use = summary != 0
   summary |= bit(index)
-  if was_group_in_use { return }
+  if not was_group_in_use { mark_in_use(edit @words, @starts[2..@levels], group) }
+}
 
-  for level in 2..@levels {
-    edit word = @words[@starts[level] + (group >> word_shift)]
+// This and mark_empty aren't methods, since the summaries aren't exact until they return.
+fn mark_in_use(edit words: [u64], upper_starts: [Size], group: Size) {
+  hint.no_inline()
+  var position = group
+  for start in upper_starts {
+    edit word = words[start + (position >> word_shift)]
     was_in_use = word != 0
-    word |= bit(group)
+    word |= bit(position)
     if was_in_use { break }
-    group >>= word_shift
+    position >>= word_shift
   }
 }
 
 pub inline fn Layers.clear_if(edit self, is_wanted: Bool, position: Size) {
+  require position < @size
+
   index = position >> word_shift
   rest = @words[index] & ~bit_if(is_wanted, position)
   @words[index] = rest
-  var group = index >> word_shift
+  group = index >> word_shift
   edit summary = @words[@starts[1] + group]
   summary &= ~bit_if(rest == 0, index)
-  if summary != 0 { return }
+  if summary == 0 { mark_empty(edit @words, @starts[2..@levels], group) }
+}
 
-  for level in 2..@levels {
-    edit word = @words[@starts[level] + (group >> word_shift)]
-    word &= ~bit(group)
+fn mark_empty(edit words: [u64], upper_starts: [Size], group: Size) {
+  hint.no_inline()
+  var position = group
+  for start in upper_starts {
+    edit word = words[start + (position >> word_shift)]
+    word &= ~bit(position)
     if word != 0 { break }
-    group >>= word_shift
+    position >>= word_shift
   }
 }
 
-// Returns the lowest set position that's at least `start`.
-pub inline fn Layers.first_from(self, start: Size) -> Int? {
+// Returns the lowest set position that's at least `start`. It asks the summary before the bitmap,
+// which may be too large for the cache.
+pub fn Layers.first_from(self, start: Size) -> Int? {
+  require start < @size
+
+  hint.no_inline()
   index = start >> word_shift
-  rest = @words[index] & ~bits_below(start)
-  if rest != 0 { lowest_position(index, rest) } else { @next_after(start) }
-}
-
-// Returns the lowest set position above this one. If its own word has one, the summary leads back
-// to that word, and otherwise on to another.
-pub inline fn Layers.next_after(self, position: Size) -> Int? {
-  index = position >> word_shift
-  rest = @words[index] & bits_above(position)
-  var group = index >> word_shift
-  var summary = @word(1, group) & (bits_above(index) | bit_if(rest != 0, index))
-  if summary == 0 {
-    group = try @next_group(group)
-    summary = @word(1, group)
+  group = index >> word_shift
+  summary = @word(1, group)
+  if summary & bit(index) != 0 {
+    rest = @words[index] & ~bits_below(start)
+    if rest != 0 { return lowest_position(index, rest) }
   }
 
-  found = lowest_position(group, summary)
+  found = try @lowest_word(group, summary & bits_above(index))
+  lowest_position(found, @words[found])
+}
+
+// Returns the lowest set position above this one, with fewer branches, for a bitmap that fits in
+// the cache. If its own word has one, the summary leads back to that word, and otherwise onward.
+pub inline fn Layers.next_after(self, position: Size) -> Int? {
+  require position < @size
+
+  index = position >> word_shift
+  group = index >> word_shift
+  rest = @words[index] & bits_above(position)
+  candidates = @word(1, group) & (bits_above(index) | bit_if(rest != 0, index))
+  found = try @lowest_word(group, candidates)
   lowest_position(found, @words[found] & (rest | all_bits_if(rest == 0)))
+}
+
+// Returns the lowest of these words of a group, or else the nearest word in use above the group.
+fn Layers.lowest_word(self, group: Size, candidates: u64) -> Int? {
+  if candidates != 0 { return lowest_position(group, candidates) }
+  found = try @next_group(group)
+  lowest_position(found, @word(1, found))
 }
 
 // Climbs until a summary shows a later group in use, and then descends to it.
 fn Layers.next_group(self, group: Size) -> Int? {
+  hint.no_inline()
   var position = group
   for level in 2..@levels {
     index = position >> word_shift
@@ -121,29 +156,44 @@ fn Layers.next_group(self, group: Size) -> Int? {
 }
 
 // Returns the highest set position that's at most `start`.
-pub inline fn Layers.last_up_to(self, start: Size) -> Int? {
+pub fn Layers.last_up_to(self, start: Size) -> Int? {
+  require start < @size
+
+  hint.no_inline()
   index = start >> word_shift
-  rest = @words[index] & ~bits_above(start)
-  if rest != 0 { highest_position(index, rest) } else { @previous_before(start) }
+  group = index >> word_shift
+  summary = @word(1, group)
+  if summary & bit(index) != 0 {
+    rest = @words[index] & ~bits_above(start)
+    if rest != 0 { return highest_position(index, rest) }
+  }
+
+  found = try @highest_word(group, summary & bits_below(index))
+  highest_position(found, @words[found])
 }
 
 // Returns the highest set position below this one.
 pub inline fn Layers.previous_before(self, position: Size) -> Int? {
-  index = position >> word_shift
-  rest = @words[index] & bits_below(position)
-  var group = index >> word_shift
-  var summary = @word(1, group) & (bits_below(index) | bit_if(rest != 0, index))
-  if summary == 0 {
-    group = try @previous_group(group)
-    summary = @word(1, group)
-  }
+  require position < @size
 
-  found = highest_position(group, summary)
+  index = position >> word_shift
+  group = index >> word_shift
+  rest = @words[index] & bits_below(position)
+  candidates = @word(1, group) & (bits_below(index) | bit_if(rest != 0, index))
+  found = try @highest_word(group, candidates)
   highest_position(found, @words[found] & (rest | all_bits_if(rest == 0)))
+}
+
+// Returns the highest of these words of a group, or else the nearest word in use below the group.
+fn Layers.highest_word(self, group: Size, candidates: u64) -> Int? {
+  if candidates != 0 { return highest_position(group, candidates) }
+  found = try @previous_group(group)
+  highest_position(found, @word(1, found))
 }
 
 // Climbs until a summary shows an earlier group in use, and then descends to it.
 fn Layers.previous_group(self, group: Size) -> Int? {
+  hint.no_inline()
   var position = group
   for level in 2..@levels {
     index = position >> word_shift
