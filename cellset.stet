@@ -37,7 +37,7 @@ pub type CellSet { pub readonly size: Size, pub readonly count: Size, bitmap: Bi
 
 // Makes a set of `size` cells, all clear. This is the only call that allocates.
 pub inline fn CellSet.new(size: Size) -> CellSet {
-  tested claim result.size == size and result.count == 0 and result.is_empty()
+  claim result.size == size and result.count == 0 and result.is_empty()
 
   bitmap: Bitmap = if size <= max_flat_size { :flat(Layers(size)) } else { :packed(Blocks(size)) }
   CellSet { size, count: 0, bitmap }
