@@ -3,6 +3,8 @@ A set of integers that finds the next or previous member among a billion positio
 
 It keeps one bit for each cell, a summary bit above each 64-bit word that says whether anything in it is set, and further summaries up to a single word. A search climbs until a summary shows something on its side, and then descends to it.
 
+A set of more than 2^25 cells also packs its bitmap. It reserves room for every cell when it's made, but only a block of 4,096 cells that has one set takes a place there, and those blocks lie side by side. So a sparse set fits in the cache, and the system never has to supply most of its memory.
+
 ## Using it
 Add this folder to your project with `stet add PATH/TO/cellset local/cellset`.
 
@@ -36,6 +38,7 @@ A walk is just a series of searches, so you can change any cell along the way. I
 | `first()`, `last()` | Returns the lowest or highest set cell, or none. |
 | `size`, `count`, `is_empty()` | How many cells there are, how many are set, and whether none is. |
 | `bitmap_bytes()`, `summary_bytes()` | The memory of the plain bitmap, and what the summaries add. |
+| `reserved_bytes()` | All the memory that the set reserves, including a packed set's directory of blocks. |
 
 ## The demo
 demo/main.stet drops a thousand grains of sand on a table of a billion cells, topples the unstable cells as it walks them, and draws the pile.
@@ -43,9 +46,21 @@ demo/main.stet drops a thousand grains of sand on a table of a billion cells, to
     stet build demo/main.stet -o tmp/demo && tmp/demo
 
 ## Speed and memory
+    stet build test/avalanche.stet -o tmp/avalanche && tmp/avalanche
     stet build test/billion.stet -o tmp/billion && tmp/billion
 
-That does ten million mixed operations on a billion cells, about 4,000 of which are set at a time. It took about 0.5 s on one core of an AMD EPYC. The bitmap is 125 MB, and the summaries add 1.59%. They add under two percent to any set of more than 28,800 cells, and at most 72 bytes to a smaller one.
+Both use a billion cells, about 4,000 of which are set at a time. The times are from one core of a shared Intel Xeon, and vary with its load.
+
+| Program | Time | Peak memory |
+|-|-|-|
+| avalanche: 200 million operations, half in walks and half mixed | About 3 s, of which 1 s is choosing cells | 2 MB |
+| billion: ten million mixed operations | About 0.4 s | |
+
+The bitmap of a billion cells reserves 125 MB. The summaries add 1.59%, and the directory 0.39%. Together they add under two percent to any set of more than 28,800 cells, and at most 72 bytes to a smaller one.
+
+On a system that supplies pages as they're written, as Linux does, a packed set uses its directory and about half a kilobyte for each block that it has needed at one time. It doesn't give that back when cells are cleared, and a copy of a set takes the full amount.
+
+Packing suits sparse sets. With millions of cells set, a call takes up to about 1.5 times as long as it would on a plain layered bitmap.
 
 ## What's proved and what's tested
 **Proved:**
@@ -55,9 +70,10 @@ That does ten million mixed operations on a billion cells, about 4,000 of which 
 **Only tested:**
 - A summary bit is set exactly when the word beneath it is nonzero, and `count` is the number of set cells.
 - Setting or clearing a cell changes that cell and no other.
+- In a packed set, no two blocks share a place, and a place that's freed is empty and is used again.
 - Searches agree with a plain scan, including at both ends, on an empty set, at sizes that aren't multiples of 64, and while cells change during a walk.
 - The time and memory above.
 
-The tests compare the set with plain versions, on generated steps and at the sizes where another level is needed. The billion-cell run checks its answers against a sorted list. The `tested claim`s in cellset.stet state these rules exactly, apart from the time.
+The tests compare the set with plain versions, packed and not, on generated steps and at the sizes where another level is needed. test/billion.stet checks its answers against a sorted list, and test/avalanche.stet against a hash of those that the package gave before it was tuned. The `tested claim`s in cellset.stet, layers.stet and blocks.stet state these rules, apart from the reuse of places, the time and the peak memory. The peak was measured by hand.
 
 **Checked at run time:** that a cell to set or clear is in range, and the package's own indexes and sums.
