@@ -53,14 +53,14 @@ Both use a billion cells, about 4,000 of which are set at a time. The times are 
 
 | Program | Time | Peak memory |
 |-|-|-|
-| avalanche: 200 million operations, half in walks and half mixed | About 3 s, of which 1 s is choosing cells | 2 MB |
+| avalanche: 200 million operations, half in walks and half mixed | 2.7 to 4.7 s, about a third of it spent choosing cells | 2 MB |
 | billion: ten million mixed operations | About 0.4 s | |
 
 The bitmap of a billion cells reserves 125 MB. The summaries add 1.59%, and the directory 0.39%. Together they add under two percent to any set of more than 28,800 cells, and at most 72 bytes to a smaller one.
 
 On a system that supplies pages as they're written, as Linux does, a packed set uses its directory and about half a kilobyte for each block that it has needed at one time. It doesn't give that back when cells are cleared, and a copy of a set takes the full amount.
 
-Packing suits sparse sets. With millions of cells set, a call takes up to about 1.5 times as long as it would on a plain layered bitmap.
+Packing suits sparse sets. With millions of cells set, a call typically takes about 1.5 times as long as it would on a plain layered bitmap.
 
 ## What's proved and what's tested
 **Proved:**

@@ -3,13 +3,12 @@
 // Level 0 is the bitmap. Each level above it has one bit for each word of the level below, which is
 // set exactly when that word is nonzero. The 64 words beneath one word of level 1 are a group.
 //
-// The lowest two levels are written out, and are mostly inlined. The loops over the rest only run
-// when a whole group is empty, and are kept out of line so that callers' own loops stay small.
+// The lowest two levels are written out. The loops over the rest only run when a whole group is
+// empty, so they have functions of their own.
 
 import ./bits {
   all_bits_if, bit, bit_if, bits_above, bits_below, highest_position, lowest_position, word_shift,
 }
-import hint
 
 // Each level uses up six bits of a position, and a Size has 56.
 const max_levels = 10
@@ -64,7 +63,6 @@ pub inline fn Layers.set(edit self, position: Size) {
 
 // This and mark_empty aren't methods, since the summaries aren't exact until they return.
 fn mark_in_use(edit words: [u64], upper_starts: [Size], group: Size) {
-  hint.no_inline()
   var position = group
   for start in upper_starts {
     edit word = words[start + (position >> word_shift)]
@@ -88,7 +86,6 @@ pub inline fn Layers.clear_if(edit self, is_wanted: Bool, position: Size) {
 }
 
 fn mark_empty(edit words: [u64], upper_starts: [Size], group: Size) {
-  hint.no_inline()
   var position = group
   for start in upper_starts {
     edit word = words[start + (position >> word_shift)]
@@ -103,7 +100,6 @@ fn mark_empty(edit words: [u64], upper_starts: [Size], group: Size) {
 pub fn Layers.first_from(self, start: Size) -> Int? {
   require start < @size
 
-  hint.no_inline()
   index = start >> word_shift
   group = index >> word_shift
   summary = @word(1, group)
@@ -138,7 +134,6 @@ fn Layers.lowest_word(self, group: Size, candidates: u64) -> Int? {
 
 // Climbs until a summary shows a later group in use, and then descends to it.
 fn Layers.next_group(self, group: Size) -> Int? {
-  hint.no_inline()
   var position = group
   for level in 2..@levels {
     index = position >> word_shift
@@ -159,7 +154,6 @@ fn Layers.next_group(self, group: Size) -> Int? {
 pub fn Layers.last_up_to(self, start: Size) -> Int? {
   require start < @size
 
-  hint.no_inline()
   index = start >> word_shift
   group = index >> word_shift
   summary = @word(1, group)
@@ -193,7 +187,6 @@ fn Layers.highest_word(self, group: Size, candidates: u64) -> Int? {
 
 // Climbs until a summary shows an earlier group in use, and then descends to it.
 fn Layers.previous_group(self, group: Size) -> Int? {
-  hint.no_inline()
   var position = group
   for level in 2..@levels {
     index = position >> word_shift
