@@ -32,12 +32,22 @@ fn Bitmap.capacity(self) -> Int {
 // The cells are numbered from 0 to size - 1, and `count` of them are set.
 pub type CellSet { pub readonly size: Size, pub readonly count: Size, bitmap: Bitmap }
   where size <= bitmap.capacity()
-  tested claim @bitmap.has_room_for(@size)
+  claim @bitmap.has_room_for(@size)
   tested claim @count == @bitmap.count()
+  // So the limits on a new set's memory hold for as long as it lasts.
+  claim every method {
+    @size == old @size
+      and @summary_bytes() == (old self).summary_bytes()
+      and @reserved_bytes() == (old self).reserved_bytes()
+  }
 
 // Makes a set of `size` cells, all clear. This is the only call that allocates.
 pub inline fn CellSet.new(size: Size) -> CellSet {
   claim result.size == size and result.count == 0 and result.is_empty()
+  claim result.bitmap_bytes() == 8 * ((size + 63) / 64)
+  claim if size > 28_800 { 100 * result.summary_bytes() < 2 * result.bitmap_bytes() }
+  claim if size > 28_800 { 100 * result.reserved_bytes() < 102 * result.bitmap_bytes() }
+  claim if size <= 28_800 { result.reserved_bytes() <= result.bitmap_bytes() + 72 }
 
   bitmap: Bitmap = if size <= max_flat_size { :flat(Layers(size)) } else { :packed(Blocks(size)) }
   CellSet { size, count: 0, bitmap }
@@ -133,8 +143,6 @@ pub fn CellSet.bitmap_bytes(self) -> Int { 8 * @size.ceil_div(64) }
 // The memory that the summaries add, which tends to 1/63 of the bitmap's. Rounding each level up to
 // a whole word makes it a larger share of a small set.
 pub fn CellSet.summary_bytes(self) -> Int {
-  tested claim if @size > 28_800 { 100 * result < 2 * @bitmap_bytes() }
-
   match @bitmap {
     :flat(layers) => layers.summary_bytes()
     :packed(blocks) => blocks.summary_bytes()
@@ -144,7 +152,7 @@ pub fn CellSet.summary_bytes(self) -> Int {
 // All of the memory that the set reserves: the bitmap, the summaries, and a large set's directory.
 // A large set only writes to as much of it as it has needed at one time.
 pub fn CellSet.reserved_bytes(self) -> Int {
-  tested claim if @size > 28_800 { 100 * result < 102 * @bitmap_bytes() }
+  claim result >= @bitmap_bytes() + @summary_bytes()
 
   match @bitmap {
     :flat(layers) => 8 * layers.words.size

@@ -14,26 +14,40 @@ import ./bits {
 const max_levels = 10
 
 type Levels = Int where 2 <= it <= max_levels
+type Starts = [Size; max_levels + 1]
 
 pub type Layers {
   pub readonly size: Size,
   // All the levels, end to end, from the bitmap up. Bits past the end of a level are always zero.
   pub readonly words: List<u64>,
   // Level n is words[starts[n]..starts[n + 1]].
-  starts: [Size; max_levels + 1],
+  starts: Starts,
   levels: Levels,
 }
   where size <= 64 * starts[1]
     and starts[1] <= words.size
     and size <= 4096 * (words.size - starts[1])
-  tested claim @is_laid_out()
+  claim is_laid_out(@starts, @levels, @words.size) and @starts[1] == (@size + 63) / 64
+  tested claim @spare_bits_are_zero()
   tested claim @summaries_are_exact()
 
 pub inline fn Layers.new(size: Size) -> Layers {
+  claim result.size == size
+
   // Even a bitmap of one word gets a summary, so that other code can count on having one.
-  var starts: [Size; max_levels + 1] = [0; max_levels + 1]
+  var starts: Starts = [0; max_levels + 1]
   var levels = 0, bits = size
   while levels < 2 or bits > 1 {
+    invariant 0 <= levels <= max_levels and starts[0] == 0
+    invariant bits == if levels == 0 { size } else { word_count(starts, levels - 1) }
+    invariant if levels > 0 { starts[1] == (size + 63) / 64 }
+    invariant every level in 0..levels { starts[level] <= starts[level + 1] <= starts[levels] }
+    invariant every level in 1..levels {
+      word_count(starts, level) == (word_count(starts, level - 1) + 63) / 64
+    }
+
+    invariant every level in 1..levels - 1 { word_count(starts, level) > 1 }
+
     words = bits.ceil_div(64)
     starts[levels + 1] = starts[levels] + words
     levels += 1
@@ -206,7 +220,15 @@ fn Layers.previous_group(self, group: Size) -> Int? {
   none
 }
 
-pub fn Layers.summary_bytes(self) -> Int { 8 * (@words.size - @starts[1]) }
+pub fn Layers.summary_bytes(self) -> Int {
+  spec bitmap_words = (@size + 63) / 64
+
+  claim result == 8 * (@words.size - bitmap_words)
+  claim if bitmap_words <= 4096 { result <= 8 * ((bitmap_words + 63) / 64 + 1) }
+  claim 63 * result <= 8 * (bitmap_words + 63 * 9)
+
+  8 * (@words.size - @starts[1])
+}
 
 fn Layers.word(self, level: Size, index: Size) -> u64 { @words[@starts[level] + index] }
 
@@ -218,26 +240,33 @@ pub spec fn Layers.is_bit_set(self, level: Int, position: Int) -> Bool {
   (@words[@starts[level] + position / 64] >> (position % 64)) & 1 == 1
 }
 
-spec fn Layers.word_count(self, level: Int) -> Int { @starts[level + 1] - @starts[level] }
-
-spec fn Layers.bit_count(self, level: Int) -> Int {
-  if level == 0 { @size } else { @word_count(level - 1) }
+spec fn word_count(starts: Starts, level: Int) -> Int {
+  if 0 <= level < max_levels { starts[level + 1] - starts[level] } else { 0 }
 }
 
-// Each level has just enough words for its bits, and its spare bits are zero.
-spec fn Layers.is_laid_out(self) -> Bool {
-  @starts[0] == 0
-    and @starts[@levels] == @words.size
-    and @word_count(@levels - 1) <= 1
-    and (every level in 0..@levels { @word_count(level) == (@bit_count(level) + 63) / 64 })
-    and every level in 0..@levels {
-      every spare in @bit_count(level)..64 * @word_count(level) { not @is_bit_set(level, spare) }
-    }
+// The levels lie end to end. Each summary has just enough words for the level below it, and the
+// last is the first that fits in one word.
+spec fn is_laid_out(starts: Starts, levels: Levels, total: Int) -> Bool {
+  starts[0] == 0
+    and starts[levels] == total
+    and (every level in 0..levels { starts[level] <= starts[level + 1] <= total })
+    and (every level in 1..levels {
+      word_count(starts, level) == (word_count(starts, level - 1) + 63) / 64
+    })
+    and (every level in 1..levels - 1 { word_count(starts, level) > 1 })
+    and word_count(starts, levels - 1) <= 1
+}
+
+spec fn Layers.spare_bits_are_zero(self) -> Bool {
+  every level in 0..@levels {
+    bits = if level == 0 { @size } else { word_count(@starts, level - 1) }
+    every spare in bits..64 * word_count(@starts, level) { not @is_bit_set(level, spare) }
+  }
 }
 
 spec fn Layers.summaries_are_exact(self) -> Bool {
   every level in 1..@levels {
-    every index in 0..@word_count(level - 1) {
+    every index in 0..word_count(@starts, level - 1) {
       @is_bit_set(level, index) == (@words[@starts[level - 1] + index] != 0)
     }
   }
