@@ -32,3 +32,34 @@ pub fn highest_position(index: Size, word: u64) -> Int {
 
   (index << word_shift) + (place_mask - word.leading_zeros())
 }
+
+// The rest is for proofs, which use it to talk about single bits in place of masks.
+
+// `after` is `before` with the bit at this place set or cleared.
+pub spec fn is_with_bit(before: u64, after: u64, place: Int, is_set: Bool) -> Bool {
+  every other in 0..64 {
+    has_bit(after, other) == if other == place { is_set } else { has_bit(before, other) }
+  }
+}
+
+pub proof fn reading_a_bit(word: u64, position: Size) {
+  claim (word & bit(position) != 0) == has_bit(word, position % 64)
+}
+
+pub proof fn setting_a_bit(word: u64, position: Size) {
+  claim is_with_bit(word, word | bit(position), position % 64, true)
+  claim word | bit(position) != 0
+}
+
+pub proof fn clearing_a_bit(word: u64, position: Size) {
+  claim is_with_bit(word, word & ~bit(position), position % 64, false)
+}
+
+pub proof fn clearing_a_bit_if(word: u64, is_wanted: Bool, position: Size) {
+  claim is_with_bit(
+    word,
+    word & ~bit_if(is_wanted, position),
+    position % 64,
+    has_bit(word, position % 64) and not is_wanted,
+  )
+}

@@ -178,8 +178,8 @@ fn toggle_link(offset: u16, value: u64) -> u64 { value ^ (u64(offset) + 1) }
 
 // The claims are written in terms of these definitions, which share no code with the blocks.
 
-pub spec fn Blocks.is_bit_set(self, cell: Int) -> Bool {
-  @in_use.is_bit_set(0, cell / 4096)
+pub spec fn Blocks.is_set(self, cell: Int) -> Bool {
+  @in_use.is_set(cell / 4096)
     and (@words[64 * @held_slot(cell / 4096) + cell / 64 % 64] >> (cell % 64)) & 1 == 1
 }
 
@@ -192,7 +192,7 @@ spec fn Blocks.held_slot(self, block: Int) -> Int {
 
 spec fn Blocks.summaries_are_exact(self) -> Bool {
   every block in 0..@in_use.size {
-    not @in_use.is_bit_set(0, block) or @is_summary_exact(@held_slot(block))
+    not @in_use.is_set(block) or @is_summary_exact(@held_slot(block))
   }
 }
 
@@ -204,8 +204,8 @@ spec fn Blocks.is_summary_exact(self, slot: Int) -> Bool {
 
 spec fn Blocks.slots_are_distinct(self) -> Bool {
   every block in 0..@in_use.size {
-    not @in_use.is_bit_set(0, block) or every other in 0..block {
-      not @in_use.is_bit_set(0, other) or @held_slot(other) != @held_slot(block)
+    not @in_use.is_set(block) or every other in 0..block {
+      not @in_use.is_set(other) or @held_slot(other) != @held_slot(block)
     }
   }
 }

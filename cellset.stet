@@ -164,8 +164,8 @@ pub fn CellSet.reserved_bytes(self) -> Int {
 
 spec fn CellSet.is_in_bitmap(self, cell: Int) -> Bool {
   0 <= cell < @size and match @bitmap {
-    :flat(layers) => layers.is_bit_set(0, cell)
-    :packed(blocks) => blocks.is_bit_set(cell)
+    :flat(layers) => layers.is_set(cell)
+    :packed(blocks) => blocks.is_set(cell)
   }
 }
 

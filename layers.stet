@@ -6,6 +6,8 @@
 // The lowest two levels are written out. The loops over the rest only run when a whole group is
 // empty, so they have functions of their own.
 
+part proofs/layers
+
 import ./bits {
   all_bits_if, bit, bit_if, bits_above, bits_below, highest_position, lowest_position, word_shift,
 }
@@ -28,18 +30,20 @@ pub type Layers {
     and starts[1] <= words.size
     and size <= 4096 * (words.size - starts[1])
   claim is_laid_out(@starts, @levels, @words.size) and @starts[1] == (@size + 63) / 64
-  tested claim @spare_bits_are_zero()
-  tested claim @summaries_are_exact()
+  // A summary bit is set exactly when the word beneath it is nonzero.
+  claim is_exact(@words, @starts, @levels)
+  claim every spare in @size..64 * @starts[1] { not @is_set(spare) }
 
 pub inline fn Layers.new(size: Size) -> Layers {
   claim result.size == size
+  claim every position in 0..size { not result.is_set(position) }
 
   // Even a bitmap of one word gets a summary, so that other code can count on having one.
   var starts: Starts = [0; max_levels + 1]
-  var levels = 0, bits = size
-  while levels < 2 or bits > 1 {
+  var levels = 0, positions = size
+  while levels < 2 or positions > 1 {
     invariant 0 <= levels <= max_levels and starts[0] == 0
-    invariant bits == if levels == 0 { size } else { word_count(starts, levels - 1) }
+    invariant positions == if levels == 0 { size } else { word_count(starts, levels - 1) }
     invariant if levels > 0 { starts[1] == (size + 63) / 64 }
     invariant every level in 0..levels { starts[level] <= starts[level + 1] <= starts[levels] }
     invariant every level in 1..levels {
@@ -48,10 +52,10 @@ pub inline fn Layers.new(size: Size) -> Layers {
 
     invariant every level in 1..levels - 1 { word_count(starts, level) > 1 }
 
-    words = bits.ceil_div(64)
+    words = positions.ceil_div(64)
     starts[levels + 1] = starts[levels] + words
     levels += 1
-    bits = words
+    positions = words
   }
 
   Layers { size, words: List.filled(starts[levels], u64(0)), starts, levels }
@@ -59,29 +63,52 @@ pub inline fn Layers.new(size: Size) -> Layers {
 
 pub inline fn Layers.has(self, position: Size) -> Bool {
   require position < @size
+  claim result == @is_set(position)
 
+  proof bits.reading_a_bit(@words[position / 64], position)
   @words[position >> word_shift] & bit(position) != 0
 }
 
 pub inline fn Layers.set(edit self, position: Size) {
   require position < @size
+  claim every other in 0..@size {
+    @is_set(other) == (other == position or (old self).is_set(other))
+  }
 
   index = position >> word_shift
+  proof bits.setting_a_bit(@words[index], position)
   @words[index] |= bit(position)
+  proof writing_a_bit(old @words, @words, @starts, @levels, 0, position, true)
+  spec before = @words
   group = index >> word_shift
   edit summary = @words[@starts[1] + group]
   was_group_in_use = summary != 0
+  proof bits.setting_a_bit(summary, index)
   summary |= bit(index)
-  if not was_group_in_use { mark_in_use(edit @words, @starts[2..@levels], group) }
+  proof writing_a_bit(before, @words, @starts, @levels, 1, index, true)
+  if not was_group_in_use { mark_in_use(edit @words, @starts, @levels, group) }
 }
 
 // This and mark_empty aren't methods, since the summaries aren't exact until they return.
-fn mark_in_use(edit words: [u64], upper_starts: [Size], group: Size) {
+fn mark_in_use(edit words: [u64], starts: Starts, levels: Levels, group: Size) {
+  proved require is_laid_out(starts, levels, words.size) and group < word_count(starts, 1)
+  proved require is_exact_except(words, starts, levels, 2, group)
+  proved require word_at(words, starts, 1, group) != 0
+  claim is_exact(words, starts, levels) and has_same_bitmap(old words, words, starts)
+
   var position = group
-  for start in upper_starts {
-    edit word = words[start + (position >> word_shift)]
+  for level in 2..levels {
+    invariant position < word_count(starts, level - 1)
+    invariant word_at(words, starts, level - 1, position) != 0
+    invariant is_exact_except(words, starts, levels, level, position)
+    invariant has_same_bitmap(old words, words, starts)
+
+    spec before = words
+    edit word = words[starts[level] + (position >> word_shift)]
     was_in_use = word != 0
+    proof bits.setting_a_bit(word, position)
     word |= bit(position)
+    proof writing_a_bit(before, words, starts, levels, level, position, true)
     if was_in_use { break }
     position >>= word_shift
   }
@@ -89,22 +116,48 @@ fn mark_in_use(edit words: [u64], upper_starts: [Size], group: Size) {
 
 pub inline fn Layers.clear_if(edit self, is_wanted: Bool, position: Size) {
   require position < @size
+  claim every other in 0..@size {
+    @is_set(other) == ((old self).is_set(other) and not (is_wanted and other == position))
+  }
 
   index = position >> word_shift
+  proof bits.clearing_a_bit_if(@words[index], is_wanted, position)
+  spec stays_set = @is_set(position) and not is_wanted
+  prove is_summarized(@words, @starts, 1, index)
   rest = @words[index] & ~bit_if(is_wanted, position)
+  prove if rest != 0 { has_bit(@words[@starts[1] + index / 64], index % 64) }
   @words[index] = rest
+  proof writing_a_bit(old @words, @words, @starts, @levels, 0, position, stays_set)
+  spec before = @words
   group = index >> word_shift
   edit summary = @words[@starts[1] + group]
+  proof bits.clearing_a_bit_if(summary, rest == 0, index)
   summary &= ~bit_if(rest == 0, index)
-  if summary == 0 { mark_empty(edit @words, @starts[2..@levels], group) }
+  is_group_empty = summary == 0
+  proof writing_a_bit(before, @words, @starts, @levels, 1, index, rest != 0)
+  if is_group_empty { mark_empty(edit @words, @starts, @levels, group) }
 }
 
-fn mark_empty(edit words: [u64], upper_starts: [Size], group: Size) {
+fn mark_empty(edit words: [u64], starts: Starts, levels: Levels, group: Size) {
+  proved require is_laid_out(starts, levels, words.size) and group < word_count(starts, 1)
+  proved require is_exact_except(words, starts, levels, 2, group)
+  proved require word_at(words, starts, 1, group) == 0
+  claim is_exact(words, starts, levels) and has_same_bitmap(old words, words, starts)
+
   var position = group
-  for start in upper_starts {
-    edit word = words[start + (position >> word_shift)]
+  for level in 2..levels {
+    invariant position < word_count(starts, level - 1)
+    invariant word_at(words, starts, level - 1, position) == 0
+    invariant is_exact_except(words, starts, levels, level, position)
+    invariant has_same_bitmap(old words, words, starts)
+
+    spec before = words
+    edit word = words[starts[level] + (position >> word_shift)]
+    proof bits.clearing_a_bit(word, position)
     word &= ~bit(position)
-    if word != 0 { break }
+    is_in_use = word != 0
+    proof writing_a_bit(before, words, starts, levels, level, position, false)
+    if is_in_use { break }
     position >>= word_shift
   }
 }
@@ -236,8 +289,15 @@ fn Layers.word(self, level: Size, index: Size) -> u64 { @words[@starts[level] + 
 
 pub spec fn Layers.count(self) -> Int { @words[..@starts[1]].sum(word => word.count_ones()) }
 
-pub spec fn Layers.is_bit_set(self, level: Int, position: Int) -> Bool {
-  (@words[@starts[level] + position / 64] >> (position % 64)) & 1 == 1
+pub spec fn Layers.is_set(self, position: Int) -> Bool { bit_at(@words, @starts, 0, position) }
+
+spec fn bit_at(words: [u64], starts: Starts, level: Int, position: Int) -> Bool {
+  position >= 0 and has_bit(word_at(words, starts, level, position / 64), position % 64)
+}
+
+// A level counts as empty beyond its ends.
+spec fn word_at(words: [u64], starts: Starts, level: Int, index: Int) -> u64 {
+  if 0 <= index < word_count(starts, level) { words.get(starts[level] + index) else 0 } else { 0 }
 }
 
 spec fn word_count(starts: Starts, level: Int) -> Int {
@@ -257,17 +317,12 @@ spec fn is_laid_out(starts: Starts, levels: Levels, total: Int) -> Bool {
     and word_count(starts, levels - 1) <= 1
 }
 
-spec fn Layers.spare_bits_are_zero(self) -> Bool {
-  every level in 0..@levels {
-    bits = if level == 0 { @size } else { word_count(@starts, level - 1) }
-    every spare in bits..64 * word_count(@starts, level) { not @is_bit_set(level, spare) }
+spec fn is_exact(words: [u64], starts: Starts, levels: Levels) -> Bool {
+  every level in 1..levels {
+    every index in 0..64 * word_count(starts, level) { is_summarized(words, starts, level, index) }
   }
 }
 
-spec fn Layers.summaries_are_exact(self) -> Bool {
-  every level in 1..@levels {
-    every index in 0..word_count(@starts, level - 1) {
-      @is_bit_set(level, index) == (@words[@starts[level - 1] + index] != 0)
-    }
-  }
+spec fn is_summarized(words: [u64], starts: Starts, level: Int, index: Int) -> Bool {
+  bit_at(words, starts, level, index) == (word_at(words, starts, level - 1, index) != 0)
 }

@@ -1,0 +1,111 @@
+// The lemmas behind the claims in layers.stet.
+//
+// A change works upward. At each level just one summary bit may be wrong, and writing that bit
+// leaves only the one above it in doubt.
+
+part of layers
+
+spec fn is_exact_except(
+  words: [u64],
+  starts: Starts,
+  levels: Levels,
+  stale_level: Int,
+  stale: Int,
+) -> Bool {
+  every level in 1..levels {
+    every index in 0..64 * word_count(starts, level) {
+      (level == stale_level and index == stale) or is_summarized(words, starts, level, index)
+    }
+  }
+}
+
+spec fn has_same_bitmap(before: [u64], after: [u64], starts: Starts) -> Bool {
+  every position in 0..64 * starts[1] {
+    bit_at(after, starts, 0, position) == bit_at(before, starts, 0, position)
+  }
+}
+
+proof fn levels_are_in_order(starts: Starts, levels: Levels, total: Int, low: Int, high: Int) {
+  require is_laid_out(starts, levels, total), 0 <= low <= high <= levels
+  decreases high
+  claim starts[low] <= starts[high]
+
+  if low < high { levels_are_in_order(starts, levels, total, low, high - 1) }
+}
+
+// The levels don't overlap, so a write changes one word of one level.
+proof fn writing_a_word(
+  before: [u64],
+  after: [u64],
+  starts: Starts,
+  levels: Levels,
+  level: Int,
+  index: Int,
+  word: u64,
+) {
+  require is_laid_out(starts, levels, before.size),
+    0 <= level < levels,
+    0 <= index < word_count(starts, level)
+  require after == before.with_item_at(starts[level] + index, word)
+  claim every n in 0..levels {
+    every i in 0..1 << 62 {
+      word_at(after, starts, n, i)
+        == if n == level and i == index { word } else { word_at(before, starts, n, i) }
+    }
+  } by {
+    if n < level {
+      levels_are_in_order(starts, levels, before.size, n + 1, level)
+    }
+
+    if n > level {
+      levels_are_in_order(starts, levels, before.size, level + 1, n)
+    }
+  }
+}
+
+proof fn writing_a_bit(
+  before: [u64],
+  after: [u64],
+  starts: Starts,
+  levels: Levels,
+  level: Int,
+  position: Int,
+  is_set: Bool,
+) {
+  spec index = position / 64
+  spec at = starts[level] + index
+
+  require is_laid_out(starts, levels, before.size),
+    0 <= level < levels,
+    0 <= position < 64 * word_count(starts, level)
+  require after.size == before.size, after == before.with_item_at(at, after[at])
+  require bits.is_with_bit(before[at], after[at], position % 64, is_set)
+  require level == 0 or is_set == (word_at(before, starts, level - 1, position) != 0)
+  require is_exact_except(before, starts, levels, level, position)
+
+  claim word_at(after, starts, level, index) == after[at]
+  claim is_exact_except(after, starts, levels, level + 1, index)
+  claim if (before[at] != 0) == (after[at] != 0) { is_exact(after, starts, levels) }
+  claim every other in 0..64 * starts[1] {
+    bit_at(after, starts, 0, other)
+      == if level == 0 and other == position { is_set } else { bit_at(before, starts, 0, other) }
+  }
+
+  writing_a_word(before, after, starts, levels, level, index, after[at])
+  prove word_at(before, starts, level, index) == before[at]
+  prove every n in 0..levels {
+    every i in 0..1 << 62 {
+      bit_at(after, starts, n, i)
+        == if n == level and i == position { is_set } else { bit_at(before, starts, n, i) }
+    }
+  }
+
+  prove every n in 1..levels {
+    every i in 0..64 * word_count(starts, n) {
+      (n == level + 1 and i == index and (before[at] != 0) != (after[at] != 0))
+        or is_summarized(after, starts, n, i)
+    }
+  } by {
+    prove (n == level and i == position) or is_summarized(before, starts, n, i)
+  }
+}
