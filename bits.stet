@@ -23,12 +23,16 @@ pub fn bits_below(position: Size) -> u64 { bit(position) - 1 }
 // here would mean that a summary was wrong.
 pub fn lowest_position(index: Size, word: u64) -> Int {
   require word != 0
+  claim 64 * index <= result < 64 * index + 64 and has_bit(word, result % 64)
+  claim every place in 0..result % 64 { not has_bit(word, place) }
 
   (index << word_shift) + word.trailing_zeros()
 }
 
 pub fn highest_position(index: Size, word: u64) -> Int {
   require word != 0
+  claim 64 * index <= result < 64 * index + 64 and has_bit(word, result % 64)
+  claim every place in result % 64 + 1..64 { not has_bit(word, place) }
 
   (index << word_shift) + (place_mask - word.leading_zeros())
 }
@@ -62,4 +66,36 @@ pub proof fn clearing_a_bit_if(word: u64, is_wanted: Bool, position: Size) {
     position % 64,
     has_bit(word, position % 64) and not is_wanted,
   )
+}
+
+// `part` has the bits of `word` at the places from..to, and no others.
+pub spec fn is_part(word: u64, part: u64, from: Int, to: Int) -> Bool {
+  every place in 0..64 {
+    has_bit(part, place) == (has_bit(word, place) and from <= place < to)
+  }
+}
+
+pub proof fn masking_upward(word: u64, position: Size) {
+  claim is_part(word, word & ~bits_below(position), position % 64, 64)
+  claim is_part(word, word & bits_above(position), position % 64 + 1, 64)
+}
+
+pub proof fn masking_downward(word: u64, position: Size) {
+  claim is_part(word, word & ~bits_above(position), 0, position % 64 + 1)
+  claim is_part(word, word & bits_below(position), 0, position % 64)
+}
+
+pub proof fn masking_either_way(word: u64, position: Size, is_included: Bool) {
+  spec own = bit_if(is_included, position)
+
+  claim is_part(word, word & (bits_above(position) | own), position % 64 + Int(not is_included), 64)
+  claim is_part(word, word & (bits_below(position) | own), 0, position % 64 + Int(is_included))
+}
+
+// Chooses what's left of a word, or another word if nothing is.
+pub proof fn choosing_a_word(word: u64, mask: u64, other: u64) {
+  spec rest = word & mask
+  spec chooser = rest | all_bits_if(rest == 0)
+
+  claim if rest != 0 { word & chooser == rest } else { other & chooser == other }
 }

@@ -166,10 +166,22 @@ fn mark_empty(edit words: [u64], starts: Starts, levels: Levels, group: Size) {
 // which may be too large for the cache.
 pub fn Layers.first_from(self, start: Size) -> Int? {
   require start < @size
+  claim if result is some(answer) { @is_set(answer) and start <= answer < @size }
+  claim every other in start..@size {
+    if @is_set(other) { result is some(answer) and answer <= other }
+  } by {
+    summaries_show(self, other)
+  }
 
   index = start >> word_shift
   group = index >> word_shift
   summary = @word(1, group)
+  proof {
+    bits.reading_a_bit(summary, index)
+    bits.masking_upward(summary, index)
+    bits.masking_upward(@words[index], start)
+  }
+
   if summary & bit(index) != 0 {
     rest = @words[index] & ~bits_below(start)
     if rest != 0 { return lowest_position(index, rest) }
@@ -183,31 +195,82 @@ pub fn Layers.first_from(self, start: Size) -> Int? {
 // the cache. If its own word has one, the summary leads back to that word, and otherwise onward.
 pub inline fn Layers.next_after(self, position: Size) -> Int? {
   require position < @size
+  claim if result is some(answer) { @is_set(answer) and position < answer < @size }
+  claim every other in position + 1..@size {
+    if @is_set(other) { result is some(answer) and answer <= other }
+  } by {
+    summaries_show(self, other)
+  }
 
   index = position >> word_shift
   group = index >> word_shift
   rest = @words[index] & bits_above(position)
   candidates = @word(1, group) & (bits_above(index) | bit_if(rest != 0, index))
+  proof {
+    bits.masking_upward(@words[index], position)
+    bits.masking_either_way(@word(1, group), index, rest != 0)
+  }
+
+  prove (rest != 0) == is_among(index, group, candidates) by { summary_shows(self, 1, index) }
   found = try @lowest_word(group, candidates)
+  prove (found == index) == (rest != 0)
+  proof bits.choosing_a_word(@words[index], bits_above(position), @words[found])
   lowest_position(found, @words[found] & (rest | all_bits_if(rest == 0)))
 }
 
 // Returns the lowest of these words of a group, or else the nearest word in use above the group.
 fn Layers.lowest_word(self, group: Size, candidates: u64) -> Int? {
+  proved require @are_in_use(group, candidates)
+  claim if result is some(answer) {
+    @is_in_use(0, answer) and (answer / 64 > group or is_among(answer, group, candidates))
+  }
+
+  claim every other in 0..word_count(@starts, 0) {
+    if @is_in_use(0, other) and (other / 64 > group or is_among(other, group, candidates)) {
+      result is some(answer) and answer <= other
+    }
+  } by {
+    summary_shows(self, 1, other)
+  }
+
   if candidates != 0 { return lowest_position(group, candidates) }
   found = try @next_group(group)
+  proof summary_shows(self, 1, lowest_position(found, @word(1, found)))
   lowest_position(found, @word(1, found))
 }
 
 // Climbs until a summary shows a later group in use, and then descends to it.
 fn Layers.next_group(self, group: Size) -> Int? {
+  proved require group < word_count(@starts, 1)
+  claim if result is some(answer) { answer > group and @is_in_use(1, answer) }
+  claim every other in group + 1..word_count(@starts, 1) {
+    if @is_in_use(1, other) { result is some(answer) and answer <= other }
+  }
+
+  proof ancestors_are_set(self)
   var position = group
   for level in 2..@levels {
+    invariant position == ancestor(group, level) and position < word_count(@starts, level - 1)
+    invariant every other in group + 1..word_count(@starts, 1) {
+      if @is_in_use(1, other) { ancestor(other, level) > position }
+    }
+
     index = position >> word_shift
     rest = @word(level, index) & bits_above(position)
+    proof bits.masking_upward(@word(level, index), position)
     if rest != 0 {
       position = lowest_position(index, rest)
-      for below in reverse 2..level { position = lowest_position(position, @word(below, position)) }
+      for below in reverse 2..level {
+        invariant position > ancestor(group, below) and bit_at(@words, @starts, below, position)
+        invariant every other in group + 1..word_count(@starts, 1) {
+          if @is_in_use(1, other) { position <= ancestor(other, below) }
+        }
+
+        proof summary_shows(self, below + 1, position)
+        position = lowest_position(position, @word(below, position))
+      }
+
+      proof summary_shows(self, 2, position)
       return position
     }
 
@@ -220,10 +283,22 @@ fn Layers.next_group(self, group: Size) -> Int? {
 // Returns the highest set position that's at most `start`.
 pub fn Layers.last_up_to(self, start: Size) -> Int? {
   require start < @size
+  claim if result is some(answer) { @is_set(answer) and 0 <= answer <= start }
+  claim every other in 0..start + 1 {
+    if @is_set(other) { result is some(answer) and answer >= other }
+  } by {
+    summaries_show(self, other)
+  }
 
   index = start >> word_shift
   group = index >> word_shift
   summary = @word(1, group)
+  proof {
+    bits.reading_a_bit(summary, index)
+    bits.masking_downward(summary, index)
+    bits.masking_downward(@words[index], start)
+  }
+
   if summary & bit(index) != 0 {
     rest = @words[index] & ~bits_above(start)
     if rest != 0 { return highest_position(index, rest) }
@@ -236,34 +311,82 @@ pub fn Layers.last_up_to(self, start: Size) -> Int? {
 // Returns the highest set position below this one.
 pub inline fn Layers.previous_before(self, position: Size) -> Int? {
   require position < @size
+  claim if result is some(answer) { @is_set(answer) and 0 <= answer < position }
+  claim every other in 0..position {
+    if @is_set(other) { result is some(answer) and answer >= other }
+  } by {
+    summaries_show(self, other)
+  }
 
   index = position >> word_shift
   group = index >> word_shift
   rest = @words[index] & bits_below(position)
   candidates = @word(1, group) & (bits_below(index) | bit_if(rest != 0, index))
+  proof {
+    bits.masking_downward(@words[index], position)
+    bits.masking_either_way(@word(1, group), index, rest != 0)
+  }
+
+  prove (rest != 0) == is_among(index, group, candidates) by { summary_shows(self, 1, index) }
   found = try @highest_word(group, candidates)
+  prove (found == index) == (rest != 0)
+  proof bits.choosing_a_word(@words[index], bits_below(position), @words[found])
   highest_position(found, @words[found] & (rest | all_bits_if(rest == 0)))
 }
 
 // Returns the highest of these words of a group, or else the nearest word in use below the group.
 fn Layers.highest_word(self, group: Size, candidates: u64) -> Int? {
+  proved require @are_in_use(group, candidates)
+  claim if result is some(answer) {
+    @is_in_use(0, answer) and (answer / 64 < group or is_among(answer, group, candidates))
+  }
+
+  claim every other in 0..word_count(@starts, 0) {
+    if @is_in_use(0, other) and (other / 64 < group or is_among(other, group, candidates)) {
+      result is some(answer) and answer >= other
+    }
+  } by {
+    summary_shows(self, 1, other)
+  }
+
   if candidates != 0 { return highest_position(group, candidates) }
   found = try @previous_group(group)
+  proof summary_shows(self, 1, highest_position(found, @word(1, found)))
   highest_position(found, @word(1, found))
 }
 
 // Climbs until a summary shows an earlier group in use, and then descends to it.
 fn Layers.previous_group(self, group: Size) -> Int? {
+  proved require group < word_count(@starts, 1)
+  claim if result is some(answer) { answer < group and @is_in_use(1, answer) }
+  claim every other in 0..group {
+    if @is_in_use(1, other) { result is some(answer) and answer >= other }
+  }
+
+  proof ancestors_are_set(self)
   var position = group
   for level in 2..@levels {
+    invariant position == ancestor(group, level) and position < word_count(@starts, level - 1)
+    invariant every other in 0..group {
+      if @is_in_use(1, other) { ancestor(other, level) < position }
+    }
+
     index = position >> word_shift
     rest = @word(level, index) & bits_below(position)
+    proof bits.masking_downward(@word(level, index), position)
     if rest != 0 {
       position = highest_position(index, rest)
       for below in reverse 2..level {
+        invariant position < ancestor(group, below) and bit_at(@words, @starts, below, position)
+        invariant every other in 0..group {
+          if @is_in_use(1, other) { position >= ancestor(other, below) }
+        }
+
+        proof summary_shows(self, below + 1, position)
         position = highest_position(position, @word(below, position))
       }
 
+      proof summary_shows(self, 2, position)
       return position
     }
 
@@ -283,7 +406,12 @@ pub fn Layers.summary_bytes(self) -> Int {
   8 * (@words.size - @starts[1])
 }
 
-fn Layers.word(self, level: Size, index: Size) -> u64 { @words[@starts[level] + index] }
+fn Layers.word(self, level: Size, index: Size) -> u64 {
+  proved require level < @levels and index < word_count(@starts, level)
+  claim result == word_at(@words, @starts, level, index)
+
+  @words[@starts[level] + index]
+}
 
 // The claims are written in terms of these definitions, which share no code with the layers.
 

@@ -109,3 +109,72 @@ proof fn writing_a_bit(
     prove (n == level and i == position) or is_summarized(before, starts, n, i)
   }
 }
+
+spec fn Layers.is_in_use(self, level: Int, index: Int) -> Bool {
+  word_at(@words, @starts, level, index) != 0
+}
+
+// Whether `candidates`, which has a bit for each word of a group, has the word at `index`.
+spec fn is_among(index: Int, group: Int, candidates: u64) -> Bool {
+  index / 64 == group and has_bit(candidates, index % 64)
+}
+
+spec fn Layers.are_in_use(self, group: Int, candidates: u64) -> Bool {
+  group < word_count(@starts, 1) and every place in 0..64 {
+    if has_bit(candidates, place) { has_bit(word_at(@words, @starts, 1, group), place) }
+  }
+}
+
+proof fn summary_shows(layers: Layers, level: Int, index: Int) {
+  require 1 <= level < layers.levels, index >= 0
+  claim bit_at(layers.words, layers.starts, level, index) == layers.is_in_use(level - 1, index)
+  claim if layers.is_in_use(level - 1, index) { layers.is_in_use(level, index / 64) }
+
+  prove is_summarized(layers.words, layers.starts, level, index)
+}
+
+proof fn summaries_show(layers: Layers, position: Int) {
+  claim if layers.is_set(position) {
+    layers.is_in_use(0, position / 64) and bit_at(layers.words, layers.starts, 1, position / 64)
+  }
+
+  if position >= 0 { summary_shows(layers, 1, position / 64) }
+}
+
+// The position of the bit that stands for a group, in level 2 or one above it.
+spec fn ancestor(group: Int, level: Int) -> Int {
+  claim if group >= 0 { result >= 0 }
+
+  if level <= 2 { group } else { ancestor(group, level - 1) / 64 }
+}
+
+proof fn ancestor_is_in_use(layers: Layers, group: Int, level: Int) {
+  require layers.is_in_use(1, group), 2 <= level <= layers.levels
+  decreases level
+  claim layers.is_in_use(level - 1, ancestor(group, level))
+
+  if level > 2 {
+    ancestor_is_in_use(layers, group, level - 1)
+    summary_shows(layers, level - 1, ancestor(group, level - 1))
+  }
+}
+
+// A group that's in use shows in every summary, up to the single word at the top.
+proof fn ancestors_are_set(layers: Layers) {
+  claim every group in 0..word_count(layers.starts, 1) {
+    every level in 2..layers.levels {
+      if layers.is_in_use(1, group) {
+        bit_at(layers.words, layers.starts, level, ancestor(group, level))
+      }
+    }
+  } by {
+    ancestor_is_in_use(layers, group, level)
+    summary_shows(layers, level, ancestor(group, level))
+  }
+
+  claim every group in 0..word_count(layers.starts, 1) {
+    if layers.is_in_use(1, group) { ancestor(group, layers.levels) == 0 }
+  } by {
+    ancestor_is_in_use(layers, group, layers.levels)
+  }
+}
