@@ -57,6 +57,7 @@ pub proof fn setting_a_bit(word: u64, position: Size) {
 
 pub proof fn clearing_a_bit(word: u64, position: Size) {
   claim is_with_bit(word, word & ~bit(position), position % 64, false)
+  claim (word & ~bit(position) != word) == has_bit(word, position % 64)
 }
 
 pub proof fn clearing_a_bit_if(word: u64, is_wanted: Bool, position: Size) {

@@ -9,6 +9,8 @@
 // That lets 16 bits name a slot, which keeps the directory and the summaries under two percent of
 // the bitmap.
 
+part proofs/blocks
+
 import ./bits {
   all_bits_if, bit, bit_if, bits_above, bits_below, highest_position, lowest_position, place_mask,
   word_shift,
@@ -31,15 +33,28 @@ pub type Blocks {
   pub readonly summaries: List<u64>,
   // For each section, the offset of the first free slot.
   first_free: List<u64>,
+  // For each section, the offsets of its free slots, in the order that they're linked.
+  free_lists: ProofOnly<List<List<u16>>>,
 }
   where directory.size == in_use.size
     and summaries.size == in_use.size
     and words.size == 64 * in_use.size
     and first_free.size == (in_use.size + section_mask) >> section_shift
-  tested claim @summaries_are_exact()
-  tested claim @slots_are_distinct()
+  // A block that's in use has a cell set, and its summary says just which of its words are nonzero.
+  claim @slots().summaries_are_exact()
+  // No two blocks hold the same slot.
+  claim @slots().are_distinct()
+  // A slot on a free list is empty, is held by no block, and is only there once.
+  claim @slots().free_ones_are_unused()
+  // The stored links follow those lists.
+  claim @slots().free_ones_are_linked()
+  // No slot is lost: a section has a free one for each of its blocks that isn't in use.
+  claim @slots().none_are_lost()
 
 pub fn Blocks.new(size: Size) -> Blocks {
+  claim result.in_use.size == (size + 4095) / 4096
+  claim every cell in 0..result.capacity() { not result.is_set(cell) }
+
   blocks = size.ceil_div(block_cells)
   Blocks {
     in_use: Layers(blocks),
@@ -47,31 +62,47 @@ pub fn Blocks.new(size: Size) -> Blocks {
     words: List.filled(blocks << word_shift, u64(0)),
     summaries: List.filled(blocks, u64(0)),
     first_free: List.filled(blocks.ceil_div(1 << section_shift), u64(0)),
+    free_lists: proof_only(all_free(blocks)),
   }
 }
 
 pub inline fn Blocks.has(self, cell: Size) -> Bool {
   require cell < @capacity()
+  claim result == @is_set(cell)
 
   block = cell >> block_shift
+  proof if @in_use.is_set(block) {
+    bits.reading_a_bit(@slots().word(@slots().held_by(block), cell / 64 % 64), cell)
+  }
+
   @in_use.has(block) and @words[word_in(@slot_of(block), cell >> word_shift)] & bit(cell) != 0
 }
 
 // Returns whether the cell was clear.
 pub inline fn Blocks.set(edit self, cell: Size) -> Bool {
   require cell < @capacity()
+  claim result == not (old self).is_set(cell)
+  claim is_with_cell((old self).slots(), @slots(), cell, true)
 
   block = cell >> block_shift
   index = cell >> word_shift
   if @in_use.has(block) {
     slot = @slot_of(block)
+    proof bits.setting_a_bit(@summaries[slot], index)
     @summaries[slot] |= bit(index)
     edit word = @words[word_in(slot, index)]
+    proof {
+      bits.reading_a_bit(word, cell)
+      bits.setting_a_bit(word, cell)
+    }
+
     was_clear = word & bit(cell) == 0
     word |= bit(cell)
+    proof keeping_a_slot((old self).slots(), @slots(), cell, true)
     return was_clear
   }
 
+  proof a_slot_is_free(@slots(), block)
   edit first_free = @first_free[block >> section_shift]
   offset = u16(first_free)
   fresh = slot_at(block, offset)
@@ -80,12 +111,22 @@ pub inline fn Blocks.set(edit self, cell: Size) -> Bool {
   @summaries[fresh] = bit(index)
   @words[word_in(fresh, index)] = bit(cell)
   @in_use.set(block)
+  spec section = block / 65_536
+  @free_lists = proof_only(@free_lists.with_item_at(section, @free_lists[section][1..]))
+  proof {
+    bits.setting_a_bit(0, index)
+    bits.setting_a_bit(0, cell)
+    taking_a_slot((old self).slots(), @slots(), cell)
+  }
+
   true
 }
 
 // Returns whether the cell was set.
 pub inline fn Blocks.clear(edit self, cell: Size) -> Bool {
   require cell < @capacity()
+  claim result == (old self).is_set(cell)
+  claim is_with_cell((old self).slots(), @slots(), cell, false)
 
   block = cell >> block_shift
   if not @in_use.has(block) { return false }
@@ -93,8 +134,15 @@ pub inline fn Blocks.clear(edit self, cell: Size) -> Bool {
   offset = @directory[block]
   slot = slot_at(block, offset)
   word = @words[word_in(slot, index)]
+  proof {
+    bits.reading_a_bit(word, cell)
+    bits.clearing_a_bit(word, cell)
+    bits.clearing_a_bit(@summaries[slot], index)
+  }
+
   rest = word & ~bit(cell)
   @words[word_in(slot, index)] = rest
+  proof if rest != 0 { keeping_a_slot((old self).slots(), @slots(), cell, false) }
   if rest != 0 { return rest != word }
   summary = @summaries[slot] & ~bit(index)
 
@@ -105,6 +153,23 @@ pub inline fn Blocks.clear(edit self, cell: Size) -> Bool {
   @summaries[slot] = summary | (toggle_link(offset, first_free) & emptied)
   first_free ^= (first_free ^ u64(offset)) & emptied
   @in_use.clear_if(summary == 0, block)
+  spec section = block / 65_536
+  @free_lists = proof_only(
+    if summary == 0 {
+      @free_lists.with_item_at(section, [offset] + @free_lists[section])
+    } else {
+      @free_lists
+    }
+  )
+  proof {
+    linking_without_a_branch(summary, offset, (old @first_free)[section])
+    if summary == 0 {
+      freeing_a_slot((old self).slots(), @slots(), cell)
+    } else {
+      keeping_a_slot((old self).slots(), @slots(), cell, false)
+    }
+  }
+
   rest != word
 }
 
@@ -178,34 +243,109 @@ fn toggle_link(offset: u16, value: u64) -> u64 { value ^ (u64(offset) + 1) }
 
 // The claims are written in terms of these definitions, which share no code with the blocks.
 
-pub spec fn Blocks.is_set(self, cell: Int) -> Bool {
-  @in_use.is_set(cell / 4096)
-    and (@words[64 * @held_slot(cell / 4096) + cell / 64 % 64] >> (cell % 64)) & 1 == 1
-}
+pub spec fn Blocks.is_set(self, cell: Int) -> Bool { @slots().is_set(cell) }
 
 // Free slots are counted too, so they have to be zero.
 pub spec fn Blocks.count(self) -> Int { @words.sum(word => word.count_ones()) }
 
-spec fn Blocks.held_slot(self, block: Int) -> Int {
-  block / 65_536 * 65_536 + Int(@directory[block])
+// The fields of a Blocks without its claims, so that a lemma can show that a change keeps them.
+spec data Slots {
+  in_use: Layers,
+  directory: List<u16>,
+  words: List<u64>,
+  summaries: List<u64>,
+  first_free: List<u64>,
+  free_lists: List<List<u16>>,
 }
 
-spec fn Blocks.summaries_are_exact(self) -> Bool {
-  every block in 0..@in_use.size {
-    not @in_use.is_set(block) or @is_summary_exact(@held_slot(block))
+spec fn Blocks.slots(self) -> Slots {
+  Slots {
+    in_use: @in_use,
+    directory: @directory,
+    words: @words,
+    summaries: @summaries,
+    first_free: @first_free,
+    free_lists: @free_lists,
   }
 }
 
-spec fn Blocks.is_summary_exact(self, slot: Int) -> Bool {
-  slot < @summaries.size and @summaries[slot] != 0 and every place in 0..64 {
-    ((@summaries[slot] >> place) & 1 == 1) == (@words[64 * slot + place] != 0)
+spec fn Slots.held_by(self, block: Int) -> Int {
+  block / 65_536 * 65_536 + Int(@directory.get(block) else 0)
+}
+
+spec fn Slots.word(self, slot: Int, place: Int) -> u64 { @words.get(64 * slot + place) else 0 }
+
+spec fn Slots.summary(self, slot: Int) -> u64 { @summaries.get(slot) else 0 }
+
+spec fn Slots.is_set(self, cell: Int) -> Bool {
+  cell >= 0
+    and @in_use.is_set(cell / 4096)
+    and has_bit(@word(@held_by(cell / 4096), cell / 64 % 64), cell % 64)
+}
+
+// `after` is `before` with this cell set or cleared.
+spec fn is_with_cell(before: Slots, after: Slots, cell: Int, is_set: Bool) -> Bool {
+  every other in 0..4096 * before.in_use.size {
+    after.is_set(other) == if other == cell { is_set } else { before.is_set(other) }
   }
 }
 
-spec fn Blocks.slots_are_distinct(self) -> Bool {
+spec fn Slots.summaries_are_exact(self) -> Bool {
   every block in 0..@in_use.size {
-    not @in_use.is_set(block) or every other in 0..block {
-      not @in_use.is_set(other) or @held_slot(other) != @held_slot(block)
+    if @in_use.is_set(block) { @is_summary_exact(@held_by(block)) }
+  }
+}
+
+spec fn Slots.is_summary_exact(self, slot: Int) -> Bool {
+  slot < @in_use.size
+    and @summary(slot) != 0
+    and every place in 0..64 { has_bit(@summary(slot), place) == (@word(slot, place) != 0) }
+}
+
+spec fn Slots.are_distinct(self) -> Bool {
+  every block in 0..@in_use.size {
+    every other in 0..@in_use.size {
+      if other != block and @in_use.is_set(block) and @in_use.is_set(other) {
+        @held_by(other) != @held_by(block)
+      }
     }
   }
+}
+
+spec fn Slots.free_ones_are_unused(self) -> Bool {
+  every section, offsets in @free_lists {
+    every at in 0..offsets.size {
+      @is_unused(65_536 * section + Int(offsets[at]))
+        and every earlier in 0..at { offsets[earlier] != offsets[at] }
+    }
+  }
+}
+
+spec fn Slots.is_unused(self, slot: Int) -> Bool {
+  slot < @in_use.size
+    and (every place in 0..64 { @word(slot, place) == 0 })
+    and every block in 0..@in_use.size {
+      if @in_use.is_set(block) { @held_by(block) != slot }
+    }
+}
+
+spec fn Slots.free_ones_are_linked(self) -> Bool {
+  every section, offsets in @free_lists {
+    (offsets.is_empty() or @first_free.get(section) == u64(offsets[0]))
+      and every at in 1..offsets.size { @next_free(section, offsets[at - 1]) == u64(offsets[at]) }
+  }
+}
+
+spec fn Slots.next_free(self, section: Int, offset: u16) -> u64 {
+  @summary(65_536 * section + Int(offset)) ^ (u64(offset) + 1)
+}
+
+spec fn Slots.none_are_lost(self) -> Bool {
+  @free_lists.size == @first_free.size and every section, offsets in @free_lists {
+    offsets.size == blocks_in(section, @in_use.size).count(block => not @in_use.is_set(block))
+  }
+}
+
+spec fn blocks_in(section: Int, blocks: Int) -> [Int] {
+  range_list(65_536 * section, min(65_536 * section + 65_536, blocks))
 }
