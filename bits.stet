@@ -69,6 +69,11 @@ pub proof fn clearing_a_bit_if(word: u64, is_wanted: Bool, position: Size) {
   )
 }
 
+// Whether `word`, which is at `index` in its level, has the bit for this position.
+pub spec fn is_among(position: Int, index: Int, word: u64) -> Bool {
+  position / 64 == index and has_bit(word, position % 64)
+}
+
 // `part` has the bits of `word` at the places from..to, and no others.
 pub spec fn is_part(word: u64, part: u64, from: Int, to: Int) -> Bool {
   every place in 0..64 {

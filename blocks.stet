@@ -176,11 +176,22 @@ pub inline fn Blocks.clear(edit self, cell: Size) -> Bool {
 // Returns the lowest set cell that's at least `start`.
 pub inline fn Blocks.first_from(self, start: Size) -> Int? {
   require start < @capacity()
+  claim if result is some(answer) { @is_set(answer) and start <= answer < @capacity() }
+  claim every other in start..@capacity() {
+    if @is_set(other) { result is some(answer) and answer <= other }
+  } by {
+    summary_shows(self, other)
+  }
 
   block = start >> block_shift
   if @in_use.has(block) {
     slot = @slot_of(block)
     index = start >> word_shift
+    proof {
+      bits.masking_upward(@slots().word(slot, index % 64), start)
+      bits.masking_upward(@summaries[slot], index)
+    }
+
     rest = @words[word_in(slot, index)] & ~bits_below(start)
     if rest != 0 { return lowest_position(index, rest) }
     others = @summaries[slot] & bits_above(index)
@@ -193,6 +204,12 @@ pub inline fn Blocks.first_from(self, start: Size) -> Int? {
 }
 
 fn Blocks.lowest_beneath(self, block: Size, slot: Size, summary: u64) -> Int {
+  proved require @are_in_use(block, slot, summary)
+  claim @is_set(result) and bits.is_among(result / 64, block, summary)
+  claim every other in 0..@capacity() {
+    if @is_set(other) and bits.is_among(other / 64, block, summary) { result <= other }
+  }
+
   index = lowest_position(block, summary)
   lowest_position(index, @words[word_in(slot, index)])
 }
@@ -200,11 +217,22 @@ fn Blocks.lowest_beneath(self, block: Size, slot: Size, summary: u64) -> Int {
 // Returns the highest set cell that's at most `start`.
 pub inline fn Blocks.last_up_to(self, start: Size) -> Int? {
   require start < @capacity()
+  claim if result is some(answer) { @is_set(answer) and 0 <= answer <= start }
+  claim every other in 0..start + 1 {
+    if @is_set(other) { result is some(answer) and answer >= other }
+  } by {
+    summary_shows(self, other)
+  }
 
   block = start >> block_shift
   if @in_use.has(block) {
     slot = @slot_of(block)
     index = start >> word_shift
+    proof {
+      bits.masking_downward(@slots().word(slot, index % 64), start)
+      bits.masking_downward(@summaries[slot], index)
+    }
+
     rest = @words[word_in(slot, index)] & ~bits_above(start)
     if rest != 0 { return highest_position(index, rest) }
     others = @summaries[slot] & bits_below(index)
@@ -217,6 +245,12 @@ pub inline fn Blocks.last_up_to(self, start: Size) -> Int? {
 }
 
 fn Blocks.highest_beneath(self, block: Size, slot: Size, summary: u64) -> Int {
+  proved require @are_in_use(block, slot, summary)
+  claim @is_set(result) and bits.is_among(result / 64, block, summary)
+  claim every other in 0..@capacity() {
+    if @is_set(other) and bits.is_among(other / 64, block, summary) { result >= other }
+  }
+
   index = highest_position(block, summary)
   highest_position(index, @words[word_in(slot, index)])
 }
@@ -230,7 +264,11 @@ pub fn Blocks.reserved_bytes(self) -> Int {
   @summary_bytes() + 8 * (@words.size + @first_free.size) + 2 * @directory.size
 }
 
-fn Blocks.slot_of(self, block: Size) -> Size { slot_at(block, @directory[block]) }
+fn Blocks.slot_of(self, block: Size) -> Size {
+  claim result == @slots().held_by(block)
+
+  slot_at(block, @directory[block])
+}
 
 fn slot_at(block: Size, offset: u16) -> Size { (block & ~section_mask) + Int(offset) }
 

@@ -211,7 +211,7 @@ pub inline fn Layers.next_after(self, position: Size) -> Int? {
     bits.masking_either_way(@word(1, group), index, rest != 0)
   }
 
-  prove (rest != 0) == is_among(index, group, candidates) by { summary_shows(self, 1, index) }
+  prove (rest != 0) == bits.is_among(index, group, candidates) by { summary_shows(self, 1, index) }
   found = try @lowest_word(group, candidates)
   prove (found == index) == (rest != 0)
   proof bits.choosing_a_word(@words[index], bits_above(position), @words[found])
@@ -222,11 +222,11 @@ pub inline fn Layers.next_after(self, position: Size) -> Int? {
 fn Layers.lowest_word(self, group: Size, candidates: u64) -> Int? {
   proved require @are_in_use(group, candidates)
   claim if result is some(answer) {
-    @is_in_use(0, answer) and (answer / 64 > group or is_among(answer, group, candidates))
+    @is_in_use(0, answer) and (answer / 64 > group or bits.is_among(answer, group, candidates))
   }
 
   claim every other in 0..word_count(@starts, 0) {
-    if @is_in_use(0, other) and (other / 64 > group or is_among(other, group, candidates)) {
+    if @is_in_use(0, other) and (other / 64 > group or bits.is_among(other, group, candidates)) {
       result is some(answer) and answer <= other
     }
   } by {
@@ -327,7 +327,7 @@ pub inline fn Layers.previous_before(self, position: Size) -> Int? {
     bits.masking_either_way(@word(1, group), index, rest != 0)
   }
 
-  prove (rest != 0) == is_among(index, group, candidates) by { summary_shows(self, 1, index) }
+  prove (rest != 0) == bits.is_among(index, group, candidates) by { summary_shows(self, 1, index) }
   found = try @highest_word(group, candidates)
   prove (found == index) == (rest != 0)
   proof bits.choosing_a_word(@words[index], bits_below(position), @words[found])
@@ -338,11 +338,11 @@ pub inline fn Layers.previous_before(self, position: Size) -> Int? {
 fn Layers.highest_word(self, group: Size, candidates: u64) -> Int? {
   proved require @are_in_use(group, candidates)
   claim if result is some(answer) {
-    @is_in_use(0, answer) and (answer / 64 < group or is_among(answer, group, candidates))
+    @is_in_use(0, answer) and (answer / 64 < group or bits.is_among(answer, group, candidates))
   }
 
   claim every other in 0..word_count(@starts, 0) {
-    if @is_in_use(0, other) and (other / 64 < group or is_among(other, group, candidates)) {
+    if @is_in_use(0, other) and (other / 64 < group or bits.is_among(other, group, candidates)) {
       result is some(answer) and answer >= other
     }
   } by {

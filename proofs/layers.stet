@@ -114,11 +114,6 @@ spec fn Layers.is_in_use(self, level: Int, index: Int) -> Bool {
   word_at(@words, @starts, level, index) != 0
 }
 
-// Whether `candidates`, which has a bit for each word of a group, has the word at `index`.
-spec fn is_among(index: Int, group: Int, candidates: u64) -> Bool {
-  index / 64 == group and has_bit(candidates, index % 64)
-}
-
 spec fn Layers.are_in_use(self, group: Int, candidates: u64) -> Bool {
   group < word_count(@starts, 1) and every place in 0..64 {
     if has_bit(candidates, place) { has_bit(word_at(@words, @starts, 1, group), place) }
