@@ -283,9 +283,6 @@ fn toggle_link(offset: u16, value: u64) -> u64 { value ^ (u64(offset) + 1) }
 
 pub spec fn Blocks.is_set(self, cell: Int) -> Bool { @slots().is_set(cell) }
 
-// Free slots are counted too, so they have to be zero.
-pub spec fn Blocks.count(self) -> Int { @words.sum(word => word.count_ones()) }
-
 // The fields of a Blocks without its claims, so that a lemma can show that a change keeps them.
 spec data Slots {
   in_use: Layers,

@@ -33,7 +33,8 @@ fn Bitmap.capacity(self) -> Int {
 pub type CellSet { pub readonly size: Size, pub readonly count: Size, bitmap: Bitmap }
   where size <= bitmap.capacity()
   claim @bitmap.has_room_for(@size)
-  tested claim @count == @bitmap.count()
+  claim every spare in @size..@bitmap.capacity() { not @bitmap.is_set(spare) }
+  claim @count == @bitmap.count(@size)
   // So the limits on a new set's memory hold for as long as it lasts.
   claim every method {
     @size == old @size
@@ -44,6 +45,7 @@ pub type CellSet { pub readonly size: Size, pub readonly count: Size, bitmap: Bi
 // Makes a set of `size` cells, all clear. This is the only call that allocates.
 pub inline fn CellSet.new(size: Size) -> CellSet {
   claim result.size == size and result.count == 0 and result.is_empty()
+  claim result.is_clear_between(-1, size)
   claim result.bitmap_bytes() == 8 * ((size + 63) / 64)
   claim if size > 28_800 { 100 * result.summary_bytes() < 2 * result.bitmap_bytes() }
   claim if size > 28_800 { 100 * result.reserved_bytes() < 102 * result.bitmap_bytes() }
@@ -55,7 +57,7 @@ pub inline fn CellSet.new(size: Size) -> CellSet {
 
 // Whether a cell is set. A number outside the set's range isn't.
 pub inline fn CellSet.has(self, cell: Int) -> Bool {
-  tested claim result == @is_in_bitmap(cell)
+  claim result == @is_in_bitmap(cell)
   claim terminates
   claim never allocates
 
@@ -69,7 +71,7 @@ pub inline fn CellSet.has(self, cell: Int) -> Bool {
 // Sets a cell, if it isn't set already. It panics if the cell is outside the set's range.
 pub inline fn CellSet.set(edit self, cell: Int) {
   require 0 <= cell < @size
-  tested claim @is_in_bitmap(cell) and agree_elsewhere(old self, self, cell)
+  claim @is_in_bitmap(cell) and agree_elsewhere(old self, self, cell)
   claim terminates
   claim never allocates
 
@@ -80,12 +82,14 @@ pub inline fn CellSet.set(edit self, cell: Int) {
     }
     :packed(blocks) => @count += Int(blocks.set(cell))
   }
+
+  proof counting_a_change(old @bitmap, @bitmap, @size, cell)
 }
 
 // Clears a cell, if it isn't clear already. It panics if the cell is outside the set's range.
 pub inline fn CellSet.clear(edit self, cell: Int) {
   require 0 <= cell < @size
-  tested claim not @is_in_bitmap(cell) and agree_elsewhere(old self, self, cell)
+  claim not @is_in_bitmap(cell) and agree_elsewhere(old self, self, cell)
   claim terminates
   claim never allocates
 
@@ -96,15 +100,22 @@ pub inline fn CellSet.clear(edit self, cell: Int) {
     }
     :packed(blocks) => @count -= Int(blocks.clear(cell))
   }
+
+  proof counting_a_change(old @bitmap, @bitmap, @size, cell)
 }
 
-pub fn CellSet.is_empty(self) -> Bool { @count == 0 }
+pub fn CellSet.is_empty(self) -> Bool {
+  claim result == @is_clear_between(-1, @size)
+
+  proof count_range(range_list(0, @size), cell => @bitmap.is_set(cell))
+  @count == 0
+}
 
 // Returns the lowest set cell above `cell`, which needn't be set itself, or even in range. So a
 // walk can go on from a cell that it has just cleared.
 pub inline fn CellSet.next_after(self, cell: Int) -> Int? {
-  tested claim if result is some(found) { found > cell and @is_in_bitmap(found) }
-  tested claim @is_clear_between(cell, result else @size)
+  claim if result is some(found) { found > cell and @is_in_bitmap(found) }
+  claim @is_clear_between(cell, result else @size)
   claim terminates
   claim never allocates
 
@@ -118,8 +129,8 @@ pub inline fn CellSet.next_after(self, cell: Int) -> Int? {
 
 // Returns the highest set cell below `cell`, which needn't be set itself, or even in range.
 pub inline fn CellSet.previous_before(self, cell: Int) -> Int? {
-  tested claim if result is some(found) { found < cell and @is_in_bitmap(found) }
-  tested claim @is_clear_between(result else -1, cell)
+  claim if result is some(found) { found < cell and @is_in_bitmap(found) }
+  claim @is_clear_between(result else -1, cell)
   claim terminates
   claim never allocates
 
@@ -132,10 +143,24 @@ pub inline fn CellSet.previous_before(self, cell: Int) -> Int? {
 }
 
 // Returns the lowest set cell.
-pub fn CellSet.first(self) -> Int? { @next_after(-1) }
+pub fn CellSet.first(self) -> Int? {
+  claim if result is some(found) { @is_in_bitmap(found) }
+  claim @is_clear_between(-1, result else @size)
+  claim terminates
+  claim never allocates
+
+  @next_after(-1)
+}
 
 // Returns the highest set cell.
-pub fn CellSet.last(self) -> Int? { @previous_before(@size) }
+pub fn CellSet.last(self) -> Int? {
+  claim if result is some(found) { @is_in_bitmap(found) }
+  claim @is_clear_between(result else -1, @size)
+  claim terminates
+  claim never allocates
+
+  @previous_before(@size)
+}
 
 // The memory that a plain bitmap of these cells would take.
 pub fn CellSet.bitmap_bytes(self) -> Int { 8 * @size.ceil_div(64) }
@@ -162,8 +187,10 @@ pub fn CellSet.reserved_bytes(self) -> Int {
 
 // The claims above are written in terms of these definitions, which share no code with the set.
 
-spec fn CellSet.is_in_bitmap(self, cell: Int) -> Bool {
-  0 <= cell < @size and match @bitmap {
+spec fn CellSet.is_in_bitmap(self, cell: Int) -> Bool { 0 <= cell < @size and @bitmap.is_set(cell) }
+
+spec fn Bitmap.is_set(self, cell: Int) -> Bool {
+  match self {
     :flat(layers) => layers.is_set(cell)
     :packed(blocks) => blocks.is_set(cell)
   }
@@ -176,12 +203,7 @@ spec fn Bitmap.has_room_for(self, size: Int) -> Bool {
   }
 }
 
-spec fn Bitmap.count(self) -> Int {
-  match self {
-    :flat(layers) => layers.count()
-    :packed(blocks) => blocks.count()
-  }
-}
+spec fn Bitmap.count(self, size: Int) -> Int { range_list(0, size).count(cell => @is_set(cell)) }
 
 spec fn CellSet.is_clear_between(self, low: Int, high: Int) -> Bool {
   every cell in max(low + 1, 0)..min(high, @size) { not @is_in_bitmap(cell) }
@@ -191,4 +213,17 @@ spec fn agree_elsewhere(a: CellSet, b: CellSet, cell: Int) -> Bool {
   a.size == b.size and every other in 0..a.size {
     other == cell or a.is_in_bitmap(other) == b.is_in_bitmap(other)
   }
+}
+
+proof fn counting_a_change(before: Bitmap, after: Bitmap, size: Int, cell: Int) {
+  require 0 <= cell < size
+  require every other in 0..size { other == cell or after.is_set(other) == before.is_set(other) }
+  claim after.count(size) - Int(after.is_set(cell)) == before.count(size) - Int(before.is_set(cell))
+
+  count_differs_at(
+    range_list(0, size),
+    cell,
+    other => after.is_set(other),
+    other => before.is_set(other),
+  )
 }

@@ -415,8 +415,6 @@ fn Layers.word(self, level: Size, index: Size) -> u64 {
 
 // The claims are written in terms of these definitions, which share no code with the layers.
 
-pub spec fn Layers.count(self) -> Int { @words[..@starts[1]].sum(word => word.count_ones()) }
-
 pub spec fn Layers.is_set(self, position: Int) -> Bool { bit_at(@words, @starts, 0, position) }
 
 spec fn bit_at(words: [u64], starts: Starts, level: Int, position: Int) -> Bool {
