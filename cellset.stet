@@ -59,6 +59,7 @@ pub inline fn CellSet.new(size: Size) -> CellSet {
 pub inline fn CellSet.has(self, cell: Int) -> Bool {
   claim result == @is_in_bitmap(cell)
   claim terminates
+  claim never panics
   claim never allocates
 
   if not 0 <= cell < @size { return false }
@@ -73,6 +74,7 @@ pub inline fn CellSet.set(edit self, cell: Int) {
   require 0 <= cell < @size
   claim @is_in_bitmap(cell) and agree_elsewhere(old self, self, cell)
   claim terminates
+  claim never panics
   claim never allocates
 
   match edit @bitmap {
@@ -91,8 +93,10 @@ pub inline fn CellSet.clear(edit self, cell: Int) {
   require 0 <= cell < @size
   claim not @is_in_bitmap(cell) and agree_elsewhere(old self, self, cell)
   claim terminates
+  claim never panics
   claim never allocates
 
+  prove if @is_in_bitmap(cell) { not @is_empty() }
   match edit @bitmap {
     :flat(layers) => {
       @count -= Int(layers.has(cell))
@@ -117,6 +121,7 @@ pub inline fn CellSet.next_after(self, cell: Int) -> Int? {
   claim if result is some(found) { found > cell and @is_in_bitmap(found) }
   claim @is_clear_between(cell, result else @size)
   claim terminates
+  claim never panics
   claim never allocates
 
   if @is_empty() or cell >= @size - 1 { return none }
@@ -132,6 +137,7 @@ pub inline fn CellSet.previous_before(self, cell: Int) -> Int? {
   claim if result is some(found) { found < cell and @is_in_bitmap(found) }
   claim @is_clear_between(result else -1, cell)
   claim terminates
+  claim never panics
   claim never allocates
 
   if @is_empty() or cell <= 0 { return none }
@@ -147,6 +153,7 @@ pub fn CellSet.first(self) -> Int? {
   claim if result is some(found) { @is_in_bitmap(found) }
   claim @is_clear_between(-1, result else @size)
   claim terminates
+  claim never panics
   claim never allocates
 
   @next_after(-1)
@@ -157,6 +164,7 @@ pub fn CellSet.last(self) -> Int? {
   claim if result is some(found) { @is_in_bitmap(found) }
   claim @is_clear_between(result else -1, @size)
   claim terminates
+  claim never panics
   claim never allocates
 
   @previous_before(@size)
