@@ -20,6 +20,9 @@ import ./layers { Layers }
 // past two percent.
 const max_flat_size = 1 << 25
 
+// A search reads each summary level at most twice, and no set has more than nine.
+const max_summary_reads = 18
+
 type Bitmap = flat(Layers) | packed(Blocks)
 
 fn Bitmap.capacity(self) -> Int {
@@ -120,6 +123,7 @@ pub fn CellSet.is_empty(self) -> Bool {
 pub inline fn CellSet.next_after(self, cell: Int) -> Int? {
   claim if result is some(found) { found > cell and @is_in_bitmap(found) }
   claim @is_clear_between(cell, result else @size)
+  claim Layers.word.calls.size <= max_summary_reads
   claim terminates
   claim never panics
   claim never allocates
@@ -136,6 +140,7 @@ pub inline fn CellSet.next_after(self, cell: Int) -> Int? {
 pub inline fn CellSet.previous_before(self, cell: Int) -> Int? {
   claim if result is some(found) { found < cell and @is_in_bitmap(found) }
   claim @is_clear_between(result else -1, cell)
+  claim Layers.word.calls.size <= max_summary_reads
   claim terminates
   claim never panics
   claim never allocates
@@ -152,6 +157,7 @@ pub inline fn CellSet.previous_before(self, cell: Int) -> Int? {
 pub fn CellSet.first(self) -> Int? {
   claim if result is some(found) { @is_in_bitmap(found) }
   claim @is_clear_between(-1, result else @size)
+  claim Layers.word.calls.size <= max_summary_reads
   claim terminates
   claim never panics
   claim never allocates
@@ -163,6 +169,7 @@ pub fn CellSet.first(self) -> Int? {
 pub fn CellSet.last(self) -> Int? {
   claim if result is some(found) { @is_in_bitmap(found) }
   claim @is_clear_between(result else -1, @size)
+  claim Layers.word.calls.size <= max_summary_reads
   claim terminates
   claim never panics
   claim never allocates

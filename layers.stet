@@ -247,6 +247,9 @@ fn Layers.next_group(self, group: Size) -> Int? {
     if @is_in_use(1, other) { result is some(answer) and answer <= other }
   }
 
+  // It reads at most one word of each level on the way up, and one on the way down.
+  claim Layers.word.calls.size <= 2 * (@levels - 2)
+
   proof ancestors_are_set(self)
   var position = group
   for level in 2..@levels {
@@ -363,6 +366,9 @@ fn Layers.previous_group(self, group: Size) -> Int? {
     if @is_in_use(1, other) { result is some(answer) and answer >= other }
   }
 
+  // It reads at most one word of each level on the way up, and one on the way down.
+  claim Layers.word.calls.size <= 2 * (@levels - 2)
+
   proof ancestors_are_set(self)
   var position = group
   for level in 2..@levels {
@@ -406,6 +412,7 @@ pub fn Layers.summary_bytes(self) -> Int {
   8 * (@words.size - @starts[1])
 }
 
+// Searches read every summary word through this, since their claims count its calls.
 fn Layers.word(self, level: Size, index: Size) -> u64 {
   proved require level < @levels and index < word_count(@starts, level)
   claim result == word_at(@words, @starts, level, index)
