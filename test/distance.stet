@@ -14,7 +14,7 @@ const short_gap = 8192
 const searches = 1000
 const rounds = 50
 
-// The longer climb takes two or three times as long. A scan takes dozens of times, or far more.
+// The longer climb takes up to twice as long, and a scan of the bitmap hundreds of times or more.
 const max_slowdown = 8
 
 // Times searches from one end of a set to its only cell, which is `gap` cells in from that end.
