@@ -60,15 +60,6 @@ pub proof fn clearing_a_bit(word: u64, position: Size) {
   claim (word & ~bit(position) != word) == has_bit(word, position % 64)
 }
 
-pub proof fn clearing_a_bit_if(word: u64, is_wanted: Bool, position: Size) {
-  claim is_with_bit(
-    word,
-    word & ~bit_if(is_wanted, position),
-    position % 64,
-    has_bit(word, position % 64) and not is_wanted,
-  )
-}
-
 // Whether `word`, which is at `index` in its level, has the bit for this position.
 pub spec fn is_among(position: Int, index: Int, word: u64) -> Bool {
   position / 64 == index and has_bit(word, position % 64)

@@ -71,10 +71,6 @@ pub inline fn Blocks.has(self, cell: Size) -> Bool {
   claim result == @is_set(cell)
 
   block = cell >> block_shift
-  proof if @in_use.is_set(block) {
-    bits.reading_a_bit(@slots().word(@slots().held_by(block), cell / 64 % 64), cell)
-  }
-
   @in_use.has(block) and @words[word_in(@slot_of(block), cell >> word_shift)] & bit(cell) != 0
 }
 
@@ -88,14 +84,8 @@ pub inline fn Blocks.set(edit self, cell: Size) -> Bool {
   index = cell >> word_shift
   if @in_use.has(block) {
     slot = @slot_of(block)
-    proof bits.setting_a_bit(@summaries[slot], index)
     @summaries[slot] |= bit(index)
     edit word = @words[word_in(slot, index)]
-    proof {
-      bits.reading_a_bit(word, cell)
-      bits.setting_a_bit(word, cell)
-    }
-
     was_clear = word & bit(cell) == 0
     word |= bit(cell)
     proof keeping_a_slot((old self).slots(), @slots(), cell, true)
@@ -113,12 +103,7 @@ pub inline fn Blocks.set(edit self, cell: Size) -> Bool {
   @in_use.set(block)
   spec section = block / 65_536
   @free_lists = proof_only(@free_lists.with_item_at(section, @free_lists[section][1..]))
-  proof {
-    bits.setting_a_bit(0, index)
-    bits.setting_a_bit(0, cell)
-    taking_a_slot((old self).slots(), @slots(), cell)
-  }
-
+  proof taking_a_slot((old self).slots(), @slots(), cell)
   true
 }
 
@@ -135,7 +120,6 @@ pub inline fn Blocks.clear(edit self, cell: Size) -> Bool {
   slot = slot_at(block, offset)
   word = @words[word_in(slot, index)]
   proof {
-    bits.reading_a_bit(word, cell)
     bits.clearing_a_bit(word, cell)
     bits.clearing_a_bit(@summaries[slot], index)
   }

@@ -114,7 +114,6 @@ pub inline fn CellSet.clear(edit self, cell: Int) {
 pub fn CellSet.is_empty(self) -> Bool {
   claim result == @is_clear_between(-1, @size)
 
-  proof count_range(range_list(0, @size), cell => @bitmap.is_set(cell))
   @count == 0
 }
 

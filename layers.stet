@@ -65,7 +65,6 @@ pub inline fn Layers.has(self, position: Size) -> Bool {
   require position < @size
   claim result == @is_set(position)
 
-  proof bits.reading_a_bit(@words[position / 64], position)
   @words[position >> word_shift] & bit(position) != 0
 }
 
@@ -76,14 +75,12 @@ pub inline fn Layers.set(edit self, position: Size) {
   }
 
   index = position >> word_shift
-  proof bits.setting_a_bit(@words[index], position)
   @words[index] |= bit(position)
   proof writing_a_bit(old @words, @words, @starts, @levels, 0, position, true)
   spec before = @words
   group = index >> word_shift
   edit summary = @words[@starts[1] + group]
   was_group_in_use = summary != 0
-  proof bits.setting_a_bit(summary, index)
   summary |= bit(index)
   proof writing_a_bit(before, @words, @starts, @levels, 1, index, true)
   if not was_group_in_use { mark_in_use(edit @words, @starts, @levels, group) }
@@ -99,9 +96,10 @@ fn mark_in_use(edit words: [u64], starts: Starts, levels: Levels, group: Size) {
   var position = group
   for level in 2..levels {
     invariant position < word_count(starts, level - 1)
+
+    // The word beneath is in use, and its bit in this level is the only one that may be wrong.
     invariant word_at(words, starts, level - 1, position) != 0
-    invariant is_exact_except(words, starts, levels, level, position)
-    invariant has_same_bitmap(old words, words, starts)
+      and is_exact_except(words, starts, levels, level, position)
 
     spec before = words
     edit word = words[starts[level] + (position >> word_shift)]
@@ -121,7 +119,6 @@ pub inline fn Layers.clear_if(edit self, is_wanted: Bool, position: Size) {
   }
 
   index = position >> word_shift
-  proof bits.clearing_a_bit_if(@words[index], is_wanted, position)
   spec stays_set = @is_set(position) and not is_wanted
   prove is_summarized(@words, @starts, 1, index)
   rest = @words[index] & ~bit_if(is_wanted, position)
@@ -131,7 +128,6 @@ pub inline fn Layers.clear_if(edit self, is_wanted: Bool, position: Size) {
   spec before = @words
   group = index >> word_shift
   edit summary = @words[@starts[1] + group]
-  proof bits.clearing_a_bit_if(summary, rest == 0, index)
   summary &= ~bit_if(rest == 0, index)
   is_group_empty = summary == 0
   proof writing_a_bit(before, @words, @starts, @levels, 1, index, rest != 0)
@@ -147,9 +143,10 @@ fn mark_empty(edit words: [u64], starts: Starts, levels: Levels, group: Size) {
   var position = group
   for level in 2..levels {
     invariant position < word_count(starts, level - 1)
+
+    // The word beneath is empty, and its bit in this level is the only one that may be wrong.
     invariant word_at(words, starts, level - 1, position) == 0
-    invariant is_exact_except(words, starts, levels, level, position)
-    invariant has_same_bitmap(old words, words, starts)
+      and is_exact_except(words, starts, levels, level, position)
 
     spec before = words
     edit word = words[starts[level] + (position >> word_shift)]
@@ -253,6 +250,7 @@ fn Layers.next_group(self, group: Size) -> Int? {
   proof ancestors_are_set(self)
   var position = group
   for level in 2..@levels {
+    // No later group beneath this position is in use.
     invariant position == ancestor(group, level) and position < word_count(@starts, level - 1)
     invariant every other in group + 1..word_count(@starts, 1) {
       if @is_in_use(1, other) { ancestor(other, level) > position }
@@ -372,6 +370,7 @@ fn Layers.previous_group(self, group: Size) -> Int? {
   proof ancestors_are_set(self)
   var position = group
   for level in 2..@levels {
+    // No earlier group beneath this position is in use.
     invariant position == ancestor(group, level) and position < word_count(@starts, level - 1)
     invariant every other in 0..group {
       if @is_in_use(1, other) { ancestor(other, level) < position }

@@ -99,8 +99,6 @@ proof fn counting_unused_blocks(
       other => not after.is_set(other),
       other => not before.is_set(other),
     )
-  } else {
-    count_same(blocks, other => not after.is_set(other), other => not before.is_set(other))
   }
 }
 
@@ -114,7 +112,6 @@ proof fn a_slot_is_free(slots: Slots, block: Int) {
   claim slots.is_unused(65_536 * section + Int(slots.free_lists[section][0]))
 
   prove blocks_in(section, slots.in_use.size)[block % 65_536] == block
-  count_range(blocks_in(section, slots.in_use.size), other => not slots.in_use.is_set(other))
 }
 
 proof fn keeping_a_slot(before: Slots, after: Slots, cell: Int, is_set: Bool) {
@@ -138,7 +135,6 @@ proof fn keeping_a_slot(before: Slots, after: Slots, cell: Int, is_set: Bool) {
   other_slots_stay(before, after, slot, cell, is_set)
   prove every block in 0..before.in_use.size { after.held_by(block) == before.held_by(block) }
   prove before.is_summary_exact(slot)
-  prove after.is_summary_exact(slot)
   prove every other in 0..before.in_use.size {
     if before.is_unused(other) { other != slot and after.is_unused(other) }
   }
@@ -225,7 +221,6 @@ proof fn freeing_a_slot(before: Slots, after: Slots, cell: Int) {
   }
 
   prove after.summaries_are_exact()
-  prove after.are_distinct()
   prove after.free_ones_are_unused()
   prove after.free_ones_are_linked()
   prove every n, offsets in after.free_lists {

@@ -25,14 +25,6 @@ spec fn has_same_bitmap(before: [u64], after: [u64], starts: Starts) -> Bool {
   }
 }
 
-proof fn levels_are_in_order(starts: Starts, levels: Levels, total: Int, low: Int, high: Int) {
-  require is_laid_out(starts, levels, total), 0 <= low <= high <= levels
-  decreases high
-  claim starts[low] <= starts[high]
-
-  if low < high { levels_are_in_order(starts, levels, total, low, high - 1) }
-}
-
 // The levels don't overlap, so a write changes one word of one level.
 proof fn writing_a_word(
   before: [u64],
@@ -51,14 +43,6 @@ proof fn writing_a_word(
     every i in 0..1 << 62 {
       word_at(after, starts, n, i)
         == if n == level and i == index { word } else { word_at(before, starts, n, i) }
-    }
-  } by {
-    if n < level {
-      levels_are_in_order(starts, levels, before.size, n + 1, level)
-    }
-
-    if n > level {
-      levels_are_in_order(starts, levels, before.size, level + 1, n)
     }
   }
 }
@@ -93,20 +77,12 @@ proof fn writing_a_bit(
 
   writing_a_word(before, after, starts, levels, level, index, after[at])
   prove word_at(before, starts, level, index) == before[at]
-  prove every n in 0..levels {
-    every i in 0..1 << 62 {
-      bit_at(after, starts, n, i)
-        == if n == level and i == position { is_set } else { bit_at(before, starts, n, i) }
-    }
-  }
 
   prove every n in 1..levels {
     every i in 0..64 * word_count(starts, n) {
       (n == level + 1 and i == index and (before[at] != 0) != (after[at] != 0))
         or is_summarized(after, starts, n, i)
     }
-  } by {
-    prove (n == level and i == position) or is_summarized(before, starts, n, i)
   }
 }
 
@@ -124,16 +100,12 @@ proof fn summary_shows(layers: Layers, level: Int, index: Int) {
   require 1 <= level < layers.levels, index >= 0
   claim bit_at(layers.words, layers.starts, level, index) == layers.is_in_use(level - 1, index)
   claim if layers.is_in_use(level - 1, index) { layers.is_in_use(level, index / 64) }
-
-  prove is_summarized(layers.words, layers.starts, level, index)
 }
 
 proof fn summaries_show(layers: Layers, position: Int) {
   claim if layers.is_set(position) {
     layers.is_in_use(0, position / 64) and bit_at(layers.words, layers.starts, 1, position / 64)
   }
-
-  if position >= 0 { summary_shows(layers, 1, position / 64) }
 }
 
 // The position of the bit that stands for a group, in level 2 or one above it.
@@ -141,17 +113,6 @@ spec fn ancestor(group: Int, level: Int) -> Int {
   claim if group >= 0 { result >= 0 }
 
   if level <= 2 { group } else { ancestor(group, level - 1) / 64 }
-}
-
-proof fn ancestor_is_in_use(layers: Layers, group: Int, level: Int) {
-  require layers.is_in_use(1, group), 2 <= level <= layers.levels
-  decreases level
-  claim layers.is_in_use(level - 1, ancestor(group, level))
-
-  if level > 2 {
-    ancestor_is_in_use(layers, group, level - 1)
-    summary_shows(layers, level - 1, ancestor(group, level - 1))
-  }
 }
 
 // A group that's in use shows in every summary, up to the single word at the top.
@@ -162,14 +123,9 @@ proof fn ancestors_are_set(layers: Layers) {
         bit_at(layers.words, layers.starts, level, ancestor(group, level))
       }
     }
-  } by {
-    ancestor_is_in_use(layers, group, level)
-    summary_shows(layers, level, ancestor(group, level))
   }
 
   claim every group in 0..word_count(layers.starts, 1) {
     if layers.is_in_use(1, group) { ancestor(group, layers.levels) == 0 }
-  } by {
-    ancestor_is_in_use(layers, group, layers.levels)
   }
 }
