@@ -58,22 +58,29 @@ Both use a billion cells, about 4,000 of which are set at a time. The times are 
 
 The bitmap of a billion cells reserves 125 MB. The summaries add 1.59%, and the directory 0.39%. Together they add under two percent to any set of more than 28,800 cells, and at most 72 bytes to a smaller one.
 
-On a system that supplies pages as they're written, as Linux does, a packed set uses its directory and about half a kilobyte for each block that it has needed at one time. It doesn't give that back when cells are cleared, and a copy of a set takes the full amount.
+On a system that supplies pages as they're written, as Linux does, a packed set uses its directory and about half a kilobyte for each block that it has needed at one time. It doesn't give that back when cells are cleared, and a copy of a set takes the full amount. A program that uses tasks, or a development build, may get pages of 2 MB. Then 4,000 scattered cells among a billion take about 14 MB, in place of 3 MB.
 
 Packing suits sparse sets. With millions of cells set, a call typically takes about 1.5 times as long as it would on a plain layered bitmap.
 
 ## What's proved and what's tested
-**Proved:**
-- A new set has the size that was asked for, and a count of zero.
-- `has`, `set`, `clear`, `next_after` and `previous_before` never allocate, and never loop forever.
+**Proved,** for every size, packed or not, and after any series of calls:
+- A new set has the size that was asked for, and no cell set.
+- A summary bit is set exactly when the word beneath it is nonzero, at every level.
+- Setting or clearing a cell leaves it that way, and changes no other. `has` says whether a cell is set, `count` how many are, and `is_empty` whether none is.
+- `next_after`, `previous_before`, `first` and `last` give what a plain scan of the set would at that moment, and never a cell outside it. That includes both ends, an empty set, sizes that aren't multiples of 64, and a walk that changes cells.
+- In a packed set, no two blocks share a place. A place on a free list is empty and is held by no block, and there's a free place for every block that has none.
+- `has`, `set`, `clear` and the four searches never allocate, loop forever or panic, except that `set` and `clear` panic on a cell that's out of range.
+- The limits of two percent and 72 bytes hold for what `summary_bytes()` and `reserved_bytes()` report, and those figures never change. That they count all of the set's memory isn't proved.
+
+**Partly proved:** that a search is a short climb and descent. It's proved to call `Layers.word`, which reads one word of a summary, at most 18 times. That claim wouldn't see a scan that read the words in another way. So test/distance.stet checks that a search from end to end takes at most eight times as long as a short one, on the largest set that isn't packed and on a billion cells.
 
 **Only tested:**
-- A summary bit is set exactly when the word beneath it is nonzero, and `count` is the number of set cells.
-- Setting or clearing a cell changes that cell and no other.
-- In a packed set, no two blocks share a place, and a place that's freed is empty and is used again.
-- Searches agree with a plain scan, including at both ends, on an empty set, at sizes that aren't multiples of 64, and while cells change during a walk.
-- The time and memory above.
+- Ten million mixed operations take under ten seconds (test/billion.stet). The times and the peak in the table were measured by hand.
+- A sparse set's peak memory stays small while its cells move all over the table (test/memory.stet, on Linux). test/optimized.sh runs that and test/distance.stet on an optimized build too.
+- A block takes the place that was freed last.
+- Making a set succeeds. The proofs are about a set that has been made.
+- The demo settles as a scan of every cell would.
 
-The tests compare the set with plain versions, packed and not, on generated steps and at the sizes where another level is needed. test/billion.stet checks its answers against a sorted list, and test/avalanche.stet against a hash of those that the package gave before it was tuned. The `tested claim`s in cellset.stet, layers.stet and blocks.stet state these rules, apart from the reuse of places, the time and the peak memory. The peak was measured by hand.
+The claims are in cellset.stet, layers.stet and blocks.stet, and most of their lemmas are in proofs/. As a check on the claims, the tests compare the set with plain versions, packed and not, on generated steps and at the sizes where another level is needed. test/billion.stet checks its answers against a sorted list, and test/avalanche.stet against a hash of those that the package gave before it was tuned.
 
-**Checked at run time:** that a cell to set or clear is in range, and the package's own indexes and sums.
+**Checked at run time:** that a cell to set or clear is in range.
