@@ -3,6 +3,7 @@
 ## Open questions
 - SPEC.md says that the set keeps one bit per cell. We read that as leaving open where the bits lie. A set of more than 2^25 cells still reserves a bit for every cell, and has the same summaries, but it finds each block of 64 words through a directory, and an empty block has no fixed place.
 - SPEC.md asks that the summaries add under two percent. A small set can't meet that: 65 cells need two words and one summary word, which is 50%. We read it as a rule for large sets (it holds for any of more than 28,800 cells), and keep the summaries that SPEC.md describes at every size.
+- Should a packed set reuse memory across its sections? Today each section of 2^28 cells keeps what it needed at its own peak, so an avalanche that crosses a billion cells takes up to four times what it needs at any moment (66 MB for 32,000 blocks, in place of 17 MB). One pool for all would need 18 bits for each block of the directory, which brings the summaries and the directory to 2.03% and breaks rule 6. We kept rule 6.
 
 ## Rules that must always hold
 1. No unstable cell is overlooked: a summary bit is set exactly when the word beneath it is nonzero.

@@ -58,7 +58,11 @@ Both use a billion cells, about 4,000 of which are set at a time. The times are 
 
 The bitmap of a billion cells reserves 125 MB. The summaries add 1.59%, and the directory 0.39%. Together they add under two percent to any set of more than 28,800 cells, and at most 72 bytes to a smaller one.
 
-On a system that supplies pages as they're written, as Linux does, a packed set uses its directory and about half a kilobyte for each block that it has needed at one time. It doesn't give that back when cells are cleared, and a copy of a set takes the full amount. A program that uses tasks, or a development build, may get pages of 2 MB. Then 4,000 scattered cells among a billion take about 14 MB, in place of 3 MB.
+A packed set is divided into sections of 2^28 cells, so a billion cells make four. On a system that supplies pages as they're written, as Linux does, it uses its directory, and about half a kilobyte for each block that a section has needed at one time. It doesn't give that back when cells are cleared, or lend it to another section. So 4,000 cells among a billion take about 3 MB if they stay scattered, and up to 9 MB if they slide down the table together.
+
+It can take more than that:
+- A copy of a set takes all that the set reserves.
+- A program that uses tasks, or a development build, may get pages of 2 MB, and then each section in use takes at least one. Those 4,000 scattered cells take about 14 MB.
 
 Packing suits sparse sets. With millions of cells set, a call typically takes about 1.5 times as long as it would on a plain layered bitmap.
 
@@ -76,8 +80,8 @@ Packing suits sparse sets. With millions of cells set, a call typically takes ab
 
 **Only tested:**
 - Ten million mixed operations take under ten seconds (test/billion.stet). The times and the peak in the table were measured by hand.
-- A sparse set's peak memory stays small while its cells move all over the table (test/memory.stet, on Linux). test/optimized.sh runs that and test/distance.stet on an optimized build too.
-- A block takes the place that was freed last.
+- A sparse set's peak memory stays small while its cells move all over the table, scattered or together (test/memory.stet, on Linux). test/optimized.sh runs that and test/distance.stet on an optimized build too.
+- A block takes the place that was freed last in its section, and a fresh one only if there's none.
 - Making a set succeeds. The proofs are about a set that has been made.
 - The demo settles as a scan of every cell would.
 

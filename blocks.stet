@@ -7,7 +7,7 @@
 //
 // Blocks and slots are divided into sections of 65,536, and a block's slot is in its own section.
 // That lets 16 bits name a slot, which keeps the directory and the summaries under two percent of
-// the bitmap.
+// the bitmap. The price is that a slot freed in one section is of no use to another.
 
 part proofs/blocks
 

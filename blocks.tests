@@ -35,6 +35,28 @@ test "cells that keep moving use no more slots than they need at one time" {
   expect blocks.directory.all(offset => offset < 5)
 }
 
+// The cells crowd into each section in turn, so the sections' peaks come at different times.
+test "each section uses just as many slots as it has needed at one time" {
+  sections = 3
+  var rng = random.new(each(1, 2, 3)), blocks = Blocks(sections * section_cells)
+  var cells = List<Int>(), needed = List.filled(sections, 0), used = List.filled(sections, 0)
+  for step in 0..3000 {
+    if rng.below(60) < cells.size {
+      _ = blocks.clear(cells.swap_remove(rng.below(cells.size)))
+      continue
+    }
+
+    section = if rng.chance(0.8) { step / 500 % sections } else { rng.below(sections) }
+    cell = section * section_cells + rng.below(100) * block_cells + rng.below(block_cells)
+    if blocks.set(cell) { cells.push(cell) }
+
+    held = Set.of(cells.filter(other => other / section_cells == section).map(c => c / block_cells))
+    needed[section] = max(needed[section], held.size)
+    used[section] = max(used[section], Int(blocks.directory[cell / block_cells]) + 1)
+    expect used == needed
+  }
+}
+
 // The second section has just three slots, and the first uses every offset that 16 bits can hold.
 test "every block can be in use at once, and again after they've all been freed" {
   set_time_limit(120s)

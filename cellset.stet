@@ -189,7 +189,7 @@ pub fn CellSet.summary_bytes(self) -> Int {
 }
 
 // All of the memory that the set reserves: the bitmap, the summaries, and a large set's directory.
-// A large set only writes to as much of it as it has needed at one time.
+// A large set only writes to as much of it as each of its sections has needed at one time.
 pub fn CellSet.reserved_bytes(self) -> Int {
   claim result >= @bitmap_bytes() + @summary_bytes()
 

@@ -10,8 +10,8 @@ const unstable_cells = 4000
 // That's enough to visit nearly every one of the 244,141 blocks.
 const moves = 2_000_000
 
-// README.md promises the directory, and about half a kilobyte for each block that's needed at once.
-const promised_bytes = 2 * size / 4096 + 520 * unstable_cells
+const block_cells = 4096
+const sections = 4
 
 // The system supplies whole pages. The set writes to six stretches: its directory, its summaries
 // and the start of each of four sections. Each is under 2 MB, but may lie across two huge pages.
@@ -46,16 +46,29 @@ fn main() -> u8 {
     cells.set(cell)
   }
 
-  used = peak_bytes() - at_start
+  // Scattered cells are shared out among the sections.
+  if not is_as_promised(cells, peak_bytes() - at_start, unstable_cells) { return 1 }
+
+  // A front that slides down the table is wholly in each section in turn.
+  for block in 0..size / block_cells {
+    cell = block * block_cells
+    cells.clear(replace(edit recent[block % unstable_cells], cell))
+    cells.set(cell)
+  }
+
+  if not is_as_promised(cells, peak_bytes() - at_start, sections * unstable_cells) { return 1 }
+  0
+}
+
+// README.md promises the directory, and about half a kilobyte for each block that a section has
+// needed at one time. `blocks` is the total of those.
+fn is_as_promised(cells: CellSet, used: Int, blocks: Int) -> Bool {
   huge = bytes_of("AnonHugePages", "/proc/self/smaps_rollup")
 
   // This use of the set keeps it from being freed before it's measured.
   Console.print("{cells.count} cells took {used} bytes, with {huge} in huge pages")
-  limit = promised_bytes + if huge > 0 { huge_page_rounding } else { small_page_rounding }
-  if used > limit {
-    Log.line("the limit is {limit} bytes")
-    return 1
-  }
-
-  0
+  promised = 2 * size / block_cells + 520 * blocks
+  limit = promised + if huge > 0 { huge_page_rounding } else { small_page_rounding }
+  if used > limit { Log.line("the limit is {limit} bytes") }
+  used <= limit
 }
