@@ -61,7 +61,7 @@ The bitmap of a billion cells reserves 125 MB. The summaries add 1.59%, and the 
 A packed set is divided into sections of 2^28 cells, so a billion cells make four. On a system that supplies pages as they're written, as Linux does, it uses its directory, and about half a kilobyte for each block that a section has needed at one time. It doesn't give that back when cells are cleared, or lend it to another section. So 4,000 cells among a billion take about 3 MB if they stay scattered, and up to 9 MB if they slide down the table together.
 
 It can take more than that:
-- A copy of a set takes all that the set reserves.
+- A copy of a set takes all that the set reserves. So may a new set that's given memory which the program has freed, as happens when sets of up to about 2^28 cells are made and dropped in turn.
 - A program that uses tasks, or a development build, may get pages of 2 MB, and then each section in use takes at least one. Those 4,000 scattered cells take about 14 MB.
 
 Packing suits sparse sets. With millions of cells set, a call typically takes about 1.5 times as long as it would on a plain layered bitmap.
