@@ -38,7 +38,7 @@ A walk is just a series of searches, so you can change any cell along the way. I
 | `first()`, `last()` | Returns the lowest or highest set cell, or none. |
 | `size`, `count`, `is_empty()` | How many cells there are, how many are set, and whether none is. |
 | `bitmap_bytes()`, `summary_bytes()` | The memory of the plain bitmap, and what the summaries add. |
-| `reserved_bytes()` | All the memory that the set reserves, including a packed set's directory of blocks. |
+| `reserved_bytes()` | All that the set reserves on the heap, including a packed set's directory of blocks. The CellSet value itself takes about 240 bytes more. |
 
 ## The demo
 demo/main.stet drops a thousand grains of sand on a table of a billion cells, topples the unstable cells as it walks them, and draws the pile.
@@ -74,12 +74,13 @@ Packing suits sparse sets. With millions of cells set, a call typically takes ab
 - `next_after`, `previous_before`, `first` and `last` give what a plain scan of the set would at that moment, and never a cell outside it. That includes both ends, an empty set, sizes that aren't multiples of 64, and a walk that changes cells.
 - In a packed set, no two blocks share a place. A place on a free list is empty and is held by no block, and there's a free place for every block that has none.
 - `has`, `set`, `clear` and the four searches never allocate, loop forever or panic, except that `set` and `clear` panic on a cell that's out of range.
-- The limits of two percent and 72 bytes hold for what `summary_bytes()` and `reserved_bytes()` report, and those figures never change. That they count all of the set's memory isn't proved.
+- The limits of two percent and 72 bytes hold for what `summary_bytes()` and `reserved_bytes()` report, and those figures never change.
 
 **Partly proved:** that a search is a short climb and descent. It's proved to call `Layers.word`, which reads one word of a summary, at most 18 times. That claim wouldn't see a scan that read the words in another way. So test/distance.stet checks that a search from end to end takes at most eight times as long as a short one, on the largest set that isn't packed and on a billion cells.
 
 **Only tested:**
 - Ten million mixed operations take under ten seconds (test/billion.stet). The times and the peak in the table were measured by hand.
+- `reserved_bytes()` is just what making the set takes from the heap.
 - A sparse set's peak memory stays small while its cells move all over the table, scattered or together (test/memory.stet, on Linux). test/optimized.sh runs that and test/distance.stet on an optimized build too.
 - A block takes the place that was freed last in its section, and a fresh one only if there's none.
 - Making a set succeeds. The proofs are about a set that has been made.

@@ -188,7 +188,7 @@ pub fn CellSet.summary_bytes(self) -> Int {
   }
 }
 
-// All of the memory that the set reserves: the bitmap, the summaries, and a large set's directory.
+// All that the set reserves on the heap: the bitmap, the summaries, and a large set's directory.
 // A large set only writes to as much of it as each of its sections has needed at one time.
 pub fn CellSet.reserved_bytes(self) -> Int {
   claim result >= @bitmap_bytes() + @summary_bytes()

@@ -161,6 +161,14 @@ test "all that a large set adds to the plain bitmap is under two percent" {
   expect 100 * cells.reserved_bytes() < 102 * (size / 8)
 }
 
+// The limits on memory are proved of the reported figure, so this holds that to the real one.
+test "a set reports all that it takes from the heap" {
+  size = each(0, 1, 65, 28_800, 28_801, max_flat_size, max_flat_size + 1, 1_000_000_000)
+  var reported = 0
+  allocated = sim.bytes_allocated(() => { reported = CellSet(size).reserved_bytes() })
+  expect allocated == reported
+}
+
 test "packing doesn't change the size of the summaries" {
   cells = CellSet(1_000_000_000)
   expect cells.bitmap is :packed(_)
