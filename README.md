@@ -76,7 +76,7 @@ Packing suits sparse sets. With millions of cells set, a call typically takes ab
 - `has`, `set`, `clear` and the four searches never allocate, loop forever or panic, except that `set` and `clear` panic on a cell that's out of range.
 - The limits of two percent and 72 bytes hold for what `summary_bytes()` and `reserved_bytes()` report, and those figures never change.
 
-**Partly proved:** that a search is a short climb and descent. It's proved to call `Layers.word`, which reads one word of a summary, at most 18 times. That claim wouldn't see a scan that read the words in another way. So test/distance.stet checks that a search from end to end takes at most eight times as long as a short one, on the largest set that isn't packed and on a billion cells.
+**Partly proved:** that a search is a short climb and descent. It's proved to call `Layers.word`, which reads one word of a summary, at most 18 times. That claim wouldn't see a scan that read the words in another way. So test/distance.stet checks that each of the four searches, from end to end, takes at most eight times as long as a short one, on the largest set that isn't packed and on a billion cells.
 
 **Only tested:**
 - Ten million mixed operations take under ten seconds (test/billion.stet). The times and the peak in the table were measured by hand.

@@ -1,5 +1,5 @@
 // Checks that a search across a long empty stretch takes little longer than one across a short gap,
-// in both directions and both layouts. It compares the two, so the machine's speed doesn't matter.
+// for each search and both layouts. It compares the two, so the machine's speed doesn't matter.
 import cellset { CellSet }
 import random
 
@@ -17,14 +17,29 @@ const rounds = 50
 // The longer climb takes up to twice as long, and a scan of the bitmap hundreds of times or more.
 const max_slowdown = 8
 
+table Search      | is_upward: Bool {
+  next_after      | true
+  previous_before | false
+  first           | true
+  last            | false
+}
+
 // Times searches from one end of a set to its only cell, which is `gap` cells in from that end.
-fn time_searches(edit cells: CellSet, is_upward: Bool, gap: Int, starts: [Int]) -> Duration {
+fn time_searches(edit cells: CellSet, search: Search, gap: Int, starts: [Int]) -> Duration {
   end = cells.size - 1
-  target = if is_upward { gap } else { end - gap }
+  target = if search.is_upward { gap } else { end - gap }
   cells.set(target)
   began = Clock.monotonic()
   for start in starts {
-    found = if is_upward { cells.next_after(start) } else { cells.previous_before(end - start) }
+    // first and last have no start, so a write that changes nothing makes them search again.
+    if search is :first | :last { cells.clear(spread + start) }
+    found = match search {
+      :next_after => cells.next_after(start)
+      :previous_before => cells.previous_before(end - start)
+      :first => cells.first()
+      :last => cells.last()
+    }
+
     if found != target { panic("a search missed the only cell") }
   }
 
@@ -38,15 +53,14 @@ fn main() -> u8 {
   starts = List.filled_by(searches, _ => rng.below(spread))
   for size in sizes {
     var cells = CellSet(size)
-    for is_upward in [true, false] {
+    for search in Search.all {
       var near = 1h, far = 1h
       for _ in 0..rounds {
-        near = min(near, time_searches(edit cells, is_upward, short_gap, starts))
-        far = min(far, time_searches(edit cells, is_upward, size - 1, starts))
+        near = min(near, time_searches(edit cells, search, short_gap, starts))
+        far = min(far, time_searches(edit cells, search, size - 1, starts))
       }
 
-      way = if is_upward { "up" } else { "down" }
-      Console.print("{searches} searches {way} {size.with_commas()} cells: {near} near, {far} far")
+      Console.print("{search.name} on {size.with_commas()} cells: {near} near, {far} far")
       if far > near * max_slowdown {
         Log.line("a far search took more than {max_slowdown} times as long as a near one")
         return 1
