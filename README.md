@@ -31,7 +31,7 @@ A walk is just a series of searches, so you can change any cell along the way. I
 
 | Call | What it does |
 |-|-|
-| `CellSet(size)` | Makes a set of the cells 0 to `size - 1`, all clear. |
+| `CellSet(size)` | Makes a set of the cells 0 to `size - 1`, all clear. Panics if `size` is negative or above 2^56. |
 | `set(cell)`, `clear(cell)` | Changes a cell, unless it's that way already. Panics if the cell is out of range. |
 | `has(cell)` | Says whether a cell is set. A number that's out of range isn't. |
 | `next_after(cell)`, `previous_before(cell)` | Returns the nearest set cell strictly above or below any Int, or none. To include `cell` itself, ask for `next_after(cell - 1)`. |
@@ -68,7 +68,7 @@ Packing suits sparse sets. With millions of cells set, a call typically takes ab
 
 ## What's proved and what's tested
 **Proved,** for every size, packed or not, and after any series of calls:
-- A new set has the size that was asked for, and no cell set.
+- Making a set succeeds, unless memory runs out. It has the size that was asked for, and no cell set.
 - A summary bit is set exactly when the word beneath it is nonzero, at every level.
 - Setting or clearing a cell leaves it that way, and changes no other. `has` says whether a cell is set, `count` how many are, and `is_empty` whether none is.
 - `next_after`, `previous_before`, `first` and `last` give what a plain scan of the set would at that moment, and never a cell outside it. That includes both ends, an empty set, sizes that aren't multiples of 64, and a walk that changes cells.
@@ -83,9 +83,8 @@ Packing suits sparse sets. With millions of cells set, a call typically takes ab
 - `reserved_bytes()` is just what making the set takes from the heap.
 - A sparse set's peak memory stays small while its cells move all over the table, scattered or together (test/memory.stet, on Linux). test/optimized.sh runs that and test/distance.stet on an optimized build too.
 - A block takes the place that was freed last in its section, and a fresh one only if there's none.
-- Making a set succeeds. The proofs are about a set that has been made.
 - The demo settles as a scan of every cell would.
 
 The claims are in cellset.stet, layers.stet and blocks.stet, and most of their lemmas are in proofs/. As a check on the claims, the tests compare the set with plain versions, packed and not, on generated steps and at the sizes where another level is needed. test/billion.stet checks its answers against a sorted list, and test/avalanche.stet against a hash of those that the package gave before it was tuned.
 
-**Checked at run time:** that a cell to set or clear is in range.
+**Checked at run time:** that a new set's size, and a cell to set or clear, are in range.

@@ -53,6 +53,8 @@ pub inline fn CellSet.new(size: Size) -> CellSet {
   claim if size > 28_800 { 100 * result.summary_bytes() < 2 * result.bitmap_bytes() }
   claim if size > 28_800 { 100 * result.reserved_bytes() < 102 * result.bitmap_bytes() }
   claim if size <= 28_800 { result.reserved_bytes() <= result.bitmap_bytes() + 72 }
+  claim terminates
+  claim never panics
 
   bitmap: Bitmap = if size <= max_flat_size { :flat(Layers(size)) } else { :packed(Blocks(size)) }
   CellSet { size, count: 0, bitmap }
