@@ -1,18 +1,26 @@
 # Notes
 
 ## Open questions
-- SPEC.md says that the set keeps one bit per cell. We read that as leaving open where the bits lie. A set of more than 2^25 cells still reserves a bit for every cell, and has the same summaries, but it finds each block of 64 words through a directory, and an empty block has no fixed place.
-- SPEC.md asks that the summaries add under two percent. A small set can't meet that: 65 cells need two words and one summary word, which is 50%. We read it as a rule for large sets (it holds for any of more than 28,800 cells), and keep the summaries that SPEC.md describes at every size.
-- Should a packed set reuse memory across its sections? Today each section of 2^28 cells keeps what it needed at its own peak, so an avalanche that crosses a billion cells takes up to four times what it needs at any moment (66 MB for 32,000 blocks, in place of 17 MB). One pool for all would need 18 bits for each block of the directory, which brings the summaries and the directory to 2.03% and breaks rule 6. We kept rule 6.
+None.
 
 ## Rules that must always hold
 1. No unstable cell is overlooked: a summary bit is set exactly when the word beneath it is nonzero.
-2. A cell stays as I last left it. Setting or clearing one never changes another.
+2. A cell stays as I last left it. Setting or clearing a cell or a range never changes another cell.
 3. A search gives what a plain scan would, including at both ends, on an empty set, and when the size isn't a multiple of 64. It never gives a cell outside the set.
-4. I can set and clear cells while I walk them, and each step sees the set as it is then.
+4. I can set, clear, pick and count cells while I walk them, and each step sees the set as it is then.
 5. A search is a short climb and descent, however far away its answer is. Ten million mixed operations over a billion cells take seconds at most.
-6. The summaries of a large set, together with its directory, add under two percent to the plain bitmap's memory.
+6. Everything that a set of more than 28,800 cells reserves beyond the plain bitmap adds under two percent to it. A smaller set adds at most 72 bytes.
+7. Picks and counts agree with a plain scan of the set as it is at that moment, after any series of changes. So positions 0 to count − 1 give every set cell exactly once, in order.
+8. Setting or clearing a range leaves a set that answers every call as if I had changed those cells one at a time. Unless 0 ≤ low ≤ high ≤ size, it panics before changing anything.
+9. Picking, counting and changing a range never allocate. Picking and counting take any integers, and never panic.
 
 ## Other rules
 - A set's size is fixed when it's made, and may be 0. If the machine can't reserve its memory, the program stops as out of memory.
 - A set of up to 64 cells still has a summary word.
+- "One bit per cell" leaves open where the bits lie, so a large set may pack them. Its sections needn't share memory.
+- On a billion cells, in an optimized build:
+  - With about 4,000 set, scattered or in one patch, a million rounds of picking a cell, clearing it and setting another take under two seconds.
+  - However many are set, 100,000 picks or counts, with a cell changed before each, take under five seconds.
+  - Setting every cell takes under a second, and so does clearing them all.
+  - Clearing the whole range when 4,000 scattered cells are set takes under five milliseconds, and the set's memory stays that of a sparse set.
+  - Keeping what picks and counts need adds at most a quarter to the times of test/avalanche.stet and test/billion.stet.
