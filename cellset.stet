@@ -13,6 +13,7 @@
 
 pub module
 
+import ./bitmap { Bitmap }
 import ./blocks { Blocks }
 import ./layers { Layers }
 
@@ -22,15 +23,6 @@ const max_flat_size = 1 << 25
 
 // A search reads each summary level at most twice, and no set has more than nine.
 const max_summary_reads = 18
-
-type Bitmap = flat(Layers) | packed(Blocks)
-
-fn Bitmap.capacity(self) -> Int {
-  match self {
-    :flat(layers) => layers.size
-    :packed(blocks) => blocks.capacity()
-  }
-}
 
 // The cells are numbered from 0 to size - 1, and `count` of them are set.
 pub type CellSet { pub readonly size: Size, pub readonly count: Size, bitmap: Bitmap }
@@ -204,22 +196,6 @@ pub fn CellSet.reserved_bytes(self) -> Int {
 // The claims above are written in terms of these definitions, which share no code with the set.
 
 spec fn CellSet.is_in_bitmap(self, cell: Int) -> Bool { 0 <= cell < @size and @bitmap.is_set(cell) }
-
-spec fn Bitmap.is_set(self, cell: Int) -> Bool {
-  match self {
-    :flat(layers) => layers.is_set(cell)
-    :packed(blocks) => blocks.is_set(cell)
-  }
-}
-
-spec fn Bitmap.has_room_for(self, size: Int) -> Bool {
-  match self {
-    :flat(layers) => layers.size == size
-    :packed(blocks) => blocks.in_use.size == (size + 4095) / 4096
-  }
-}
-
-spec fn Bitmap.count(self, size: Int) -> Int { range_list(0, size).count(cell => @is_set(cell)) }
 
 spec fn CellSet.is_clear_between(self, low: Int, high: Int) -> Bool {
   every cell in max(low + 1, 0)..min(high, @size) { not @is_in_bitmap(cell) }
