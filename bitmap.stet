@@ -1,6 +1,7 @@
 // A set's bitmap and summaries, in either layout.
 
-import ./blocks { Blocks }
+import ./bits { count_bits, count_bits_below }
+import ./blocks { Blocks, block_cells, block_shift }
 import ./layers { Layers }
 
 pub type Bitmap = flat(Layers) | packed(Blocks)
@@ -9,6 +10,28 @@ pub fn Bitmap.capacity(self) -> Int {
   match self {
     :flat(layers) => layers.size
     :packed(blocks) => blocks.capacity()
+  }
+}
+
+// Counts the set cells from the start of a block up to, but not including, the cell `end`.
+pub fn Bitmap.count_from(self, first_block: Size, end: Size) -> Int {
+  last_block = end >> block_shift
+  var count = 0
+  for block in first_block..last_block { count += @count_in(block) }
+  count + count_bits_below(@words_of(last_block), end % block_cells)
+}
+
+// Most of a sparse set's blocks have no words, and aren't worth a call.
+inline fn Bitmap.count_in(self, block: Size) -> Int {
+  words = @words_of(block)
+  if words.is_empty() { 0 } else { count_bits(words) }
+}
+
+// Returns a block's words. Any that are missing from the end have no cell set.
+inline fn Bitmap.words_of(self, block: Size) -> [u64] {
+  match self {
+    :flat(layers) => layers.words_of(block)
+    :packed(blocks) => blocks.words_of(block)
   }
 }
 

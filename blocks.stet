@@ -17,8 +17,8 @@ import ./bits {
 }
 import ./layers { Layers }
 
-const block_shift = 2 * word_shift
-const block_cells = 1 << block_shift
+pub const block_shift = 2 * word_shift
+pub const block_cells = 1 << block_shift
 const section_shift = 16
 const section_mask = (1 << section_shift) - 1
 
@@ -237,6 +237,15 @@ fn Blocks.highest_beneath(self, block: Size, slot: Size, summary: u64) -> Int {
 
   index = highest_position(block, summary)
   highest_position(index, @words[word_in(slot, index)])
+}
+
+// Returns a block's 64 words, or no words if it has no cell set.
+pub inline fn Blocks.words_of(self, block: Size) -> [u64] {
+  require block < @in_use.size
+
+  if not @in_use.has(block) { return [] }
+  start = word_in(@slot_of(block), 0)
+  @words[start..start + 64]
 }
 
 // The number of cells, rounded up to whole blocks.

@@ -9,12 +9,14 @@
 //   words    1   60  3,815  244,141  15,625,000
 //
 // A small set keeps its levels end to end (layers.stet). A large one has the same levels, but packs
-// the parts of the lowest two that are in use (blocks.stet).
+// the parts of the lowest two that are in use (blocks.stet). Beside the levels, a set keeps count
+// of the set cells in each large stretch of the bitmap (counts.stet).
 
 pub module
 
 import ./bitmap { Bitmap }
 import ./blocks { Blocks }
+import ./counts { Counts }
 import ./layers { Layers }
 
 // A bitmap of up to 4 MB gains little by packing, and its directory could take what's added to it
@@ -25,8 +27,12 @@ const max_flat_size = 1 << 25
 const max_summary_reads = 18
 
 // The cells are numbered from 0 to size - 1, and `count` of them are set.
-pub type CellSet { pub readonly size: Size, pub readonly count: Size, bitmap: Bitmap }
-  where size <= bitmap.capacity()
+pub type CellSet {
+  pub readonly size: Size,
+  pub readonly count: Size,
+  bitmap: Bitmap,
+  counts: Counts,
+} where size <= bitmap.capacity()
   claim @bitmap.has_room_for(@size)
   claim every spare in @size..@bitmap.capacity() { not @bitmap.is_set(spare) }
   claim @count == @bitmap.count(@size)
@@ -49,7 +55,7 @@ pub inline fn CellSet.new(size: Size) -> CellSet {
   claim never panics
 
   bitmap: Bitmap = if size <= max_flat_size { :flat(Layers(size)) } else { :packed(Blocks(size)) }
-  CellSet { size, count: 0, bitmap }
+  CellSet { size, count: 0, bitmap, counts: Counts(size) }
 }
 
 // Whether a cell is set. A number outside the set's range isn't.
@@ -74,14 +80,17 @@ pub inline fn CellSet.set(edit self, cell: Int) {
   claim never panics
   claim never allocates
 
-  match edit @bitmap {
+  was_clear = match edit @bitmap {
     :flat(layers) => {
-      @count += Int(not layers.has(cell))
+      is_clear = not layers.has(cell)
       layers.set(cell)
+      is_clear
     }
-    :packed(blocks) => @count += Int(blocks.set(cell))
+    :packed(blocks) => blocks.set(cell)
   }
 
+  @count += Int(was_clear)
+  @counts.add(cell, Int(was_clear))
   proof counting_a_change(old @bitmap, @bitmap, @size, cell)
 }
 
@@ -94,14 +103,17 @@ pub inline fn CellSet.clear(edit self, cell: Int) {
   claim never allocates
 
   prove if @is_in_bitmap(cell) { not @is_empty() }
-  match edit @bitmap {
+  was_set = match edit @bitmap {
     :flat(layers) => {
-      @count -= Int(layers.has(cell))
+      is_set = layers.has(cell)
       layers.clear_if(true, cell)
+      is_set
     }
-    :packed(blocks) => @count -= Int(blocks.clear(cell))
+    :packed(blocks) => blocks.clear(cell)
   }
 
+  @count -= Int(was_set)
+  @counts.add(cell, -Int(was_set))
   proof counting_a_change(old @bitmap, @bitmap, @size, cell)
 }
 
@@ -170,6 +182,16 @@ pub fn CellSet.last(self) -> Int? {
   @previous_before(@size)
 }
 
+// Returns how many cells are set from `low` up to, but not including, `high`. Those can be any
+// numbers, in either order.
+pub fn CellSet.count_range(self, low: Int, high: Int) -> Int {
+  if low < high { @count_below(high) - @count_below(low) } else { 0 }
+}
+
+fn CellSet.count_below(self, cell: Int) -> Int {
+  if cell <= 0 { 0 } else if cell >= @size { @count } else { @counts.below(@bitmap, cell) }
+}
+
 // The memory that a plain bitmap of these cells would take.
 pub fn CellSet.bitmap_bytes(self) -> Int { 8 * @size.ceil_div(64) }
 
@@ -182,12 +204,12 @@ pub fn CellSet.summary_bytes(self) -> Int {
   }
 }
 
-// All that the set reserves on the heap: the bitmap, the summaries, and a large set's directory.
-// A large set only writes to as much of it as each of its sections has needed at one time.
+// All that the set reserves on the heap: the bitmap, the summaries, and a large set's directory and
+// counts. A large set only writes to as much of it as each of its sections has needed at one time.
 pub fn CellSet.reserved_bytes(self) -> Int {
   claim result >= @bitmap_bytes() + @summary_bytes()
 
-  match @bitmap {
+  @counts.reserved_bytes() + match @bitmap {
     :flat(layers) => 8 * layers.words.size
     :packed(blocks) => blocks.reserved_bytes()
   }

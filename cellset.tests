@@ -137,6 +137,47 @@ test "a walk meets cells that are set ahead of it, and not those that are cleare
   expect met == [10, 12, 9999] and cells.first() == 9 and cells.count == 1
 }
 
+test "a count includes the low end of its range and not the high one, and takes any numbers" {
+  cells = set_of(130, [0, 63, 64, 129])
+  expect cells.count_range(0, 64) == 2 and cells.count_range(63, 65) == 2
+  expect cells.count_range(64, 129) == 1
+  expect cells.count_range(64, 64) == 0 and cells.count_range(100, 10) == 0
+  expect cells.count_range(Int.min_value(), Int.max_value()) == 4
+  expect cells.count_range(Int.max_value(), Int.min_value()) == 0
+  expect cells.count_range(-5, 0) == 0 and cells.count_range(130, 200) == 0
+  expect any_empty_set(0).count_range(0, 0) == 0
+}
+
+// These are on each side of the sizes at which another region or district gets a count.
+const region_cells = 1 << 19
+const district_cells = 1 << 25
+
+fn any_counted_size() -> Size {
+  each(region_cells, 3 * region_cells, district_cells, 2 * district_cells) + each(-1, 0, 1)
+}
+
+// The cells on each side of every region's start, and the set's last cell, in order.
+fn region_edges(size: Size) -> List<Int> {
+  var edges: List<Int> = [size - 1]
+  for start in 0..=size by region_cells { edges.extend([start - 1, start, start + 1]) }
+  Set.of(edges.filter(cell => 0 <= cell < size)).keys().sorted()
+}
+
+test "cells at the edges of regions are counted on the right side" {
+  size = any_counted_size()
+  members = region_edges(size)
+  var cells = set_of(size, members)
+  for position, cell in members {
+    expect cells.count_range(0, cell) == position
+    expect cells.count_range(cell, size) == members.size - position
+  }
+
+  for position, cell in members {
+    expect cells.count_range(0, size - 1) == members.size - 1 - position
+    cells.clear(cell)
+  }
+}
+
 test "the bitmap and its summaries are whole words" {
   (size, bytes) = each((0, (0, 0)), (1, (8, 8)), (65, (16, 8)), (4096, (512, 8)), (4097, (520, 24)))
   cells = CellSet(size)
@@ -177,7 +218,9 @@ test "packing doesn't change the size of the summaries" {
 }
 
 // Only large sets are packed, but a small one is much quicker to check in full.
-fn packed_set(size: Size) -> CellSet { CellSet { size, count: 0, bitmap: :packed(Blocks(size)) } }
+fn packed_set(size: Size) -> CellSet {
+  CellSet { size, count: 0, bitmap: :packed(Blocks(size)), counts: Counts(size) }
+}
 
 // The test runs once with the layout that callers get, and once packed.
 fn any_empty_set(size: Size) -> CellSet {
@@ -218,6 +261,10 @@ fn Model.next_after(self, cell: Int) -> Int? { @members.keys().filter(other => o
 
 fn Model.previous_before(self, cell: Int) -> Int? {
   @members.keys().filter(other => other < cell).max()
+}
+
+fn Model.count_range(self, low: Int, high: Int) -> Int {
+  @members.count(cell => low <= cell < high)
 }
 
 // Builds every level from scratch.
@@ -285,6 +332,8 @@ fn follow(take empty: CellSet, steps: [Step]) {
       expect cells.has(near) == model.members.has(near)
       expect cells.next_after(near) == model.next_after(near)
       expect cells.previous_before(near) == model.previous_before(near)
+      expect cells.count_range(size / 3, near) == model.count_range(size / 3, near)
+      expect cells.count_range(near, size - 1) == model.count_range(near, size - 1)
     }
   }
 

@@ -401,6 +401,14 @@ fn Layers.previous_group(self, group: Size) -> Int? {
   none
 }
 
+// Returns a group's words. The last group may have fewer than 64.
+pub inline fn Layers.words_of(self, group: Size) -> [u64] {
+  require group < @size.ceil_div(4096)
+
+  start = group << word_shift
+  @words[start..min(start + 64, @starts[1])]
+}
+
 pub fn Layers.summary_bytes(self) -> Int {
   spec bitmap_words = (@size + 63) / 64
 
