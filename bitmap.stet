@@ -1,6 +1,6 @@
 // A set's bitmap and summaries, in either layout.
 
-import ./bits { count_bits, count_bits_below }
+import ./bits { count_bits, count_bits_below, nth_bit }
 import ./blocks { Blocks, block_cells, block_shift }
 import ./layers { Layers }
 
@@ -19,6 +19,20 @@ pub fn Bitmap.count_from(self, first_block: Size, end: Size) -> Int {
   var count = 0
   for block in first_block..last_block { count += @count_in(block) }
   count + count_bits_below(@words_of(last_block), end % block_cells)
+}
+
+// Passes over `n` set cells from the start of a block, and returns the next. There must be one.
+pub fn Bitmap.nth_from(self, first_block: Size, n: Size) -> Int {
+  var block = first_block, rest = n
+  loop {
+    count = @count_in(block)
+    if rest < count {
+      return (block << block_shift) + nth_bit(@words_of(block), rest)
+    }
+
+    rest -= count
+    block += 1
+  }
 }
 
 // Most of a sparse set's blocks have no words, and aren't worth a call.

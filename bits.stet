@@ -51,6 +51,23 @@ pub fn count_bits_below(words: [u64], position: Size) -> Int {
   count_bits(words[..index]) + (words[index] & bits_below(position)).count_ones()
 }
 
+// Returns the position of the bit that has `n` bits below it. The words must have one.
+pub fn nth_bit(words: [u64], n: Size) -> Int {
+  var index: Size = 0, rest = n
+  loop {
+    count = words[index].count_ones()
+    if rest < count { return (index << word_shift) + nth_place(words[index], rest) }
+    rest -= count
+    index += 1
+  }
+}
+
+fn nth_place(word: u64, n: Size) -> Int {
+  var rest = word
+  for _ in 0..n { rest &= rest - 1 }
+  rest.trailing_zeros()
+}
+
 // The rest is for proofs, which use it to talk about single bits in place of masks.
 
 // `after` is `before` with the bit at this place set or cleared.

@@ -182,6 +182,13 @@ pub fn CellSet.last(self) -> Int? {
   @previous_before(@size)
 }
 
+// Returns the set cell that has exactly `position` set cells below it. So a random position below
+// `count` picks each set cell equally often.
+pub fn CellSet.nth(self, position: Int) -> Int? {
+  if not 0 <= position < @count { return none }
+  @counts.nth(@bitmap, position)
+}
+
 // Returns how many cells are set from `low` up to, but not including, `high`. Those can be any
 // numbers, in either order.
 pub fn CellSet.count_range(self, low: Int, high: Int) -> Int {

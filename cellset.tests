@@ -95,7 +95,7 @@ test "a cleared cell leaves no trace for a search to follow, at every depth" {
 }
 
 // Each gap gives another density, from every cell down to one cell in several summary words.
-test "a search from every cell agrees with a plain scan" {
+test "a search, a count and a pick at every cell agree with a plain scan" {
   size = each(1, 63, 64, 65, 128, 191, 4095, 4096, 4097, 20_001)
   gap = each(1, 2, 50, 700, 9000)
   var rng = random.new(u64(size * gap))
@@ -105,10 +105,15 @@ test "a search from every cell agrees with a plain scan" {
     if is_set[cell] { cells.set(cell) }
   }
 
-  var seen: Int? = none
+  var seen: Int? = none, below = 0
   for cell in 0..size {
     expect cells.has(cell) == is_set[cell] and cells.previous_before(cell) == seen
-    if is_set[cell] { seen = cell }
+    expect cells.count_range(0, cell) == below
+    if is_set[cell] {
+      expect cells.nth(below) == cell
+      seen = cell
+      below += 1
+    }
   }
 
   expect cells.last() == seen
@@ -148,10 +153,28 @@ test "a count includes the low end of its range and not the high one, and takes 
   expect any_empty_set(0).count_range(0, 0) == 0
 }
 
-// These are on each side of the sizes at which another region or district gets a count.
+test "positions give the set cells in order, and other numbers give none" {
+  cells = set_of(130, [0, 63, 64, 129])
+  for position, cell in [0, 63, 64, 129] { expect cells.nth(position) == cell }
+  for position in [Int.min_value(), -1, 4, Int.max_value()] { expect cells.nth(position) is none }
+  expect any_empty_set(each(0, 130)).nth(0) is none
+}
+
+test "counts give the positions of a strip's cells" {
+  var cells = CellSet(1_000_000_000)
+  for row in 16_000..16_050 {
+    for column in 16_000..16_080 { cells.set(row * 32_000 + column) }
+  }
+
+  expect cells.nth(85) == 512_048_005
+  expect cells.count_range(512_320_000, 512_640_000) == 800
+  expect cells.count_range(0, 512_320_000) == 800 and cells.nth(800) == 512_336_000
+}
+
 const region_cells = 1 << 19
 const district_cells = 1 << 25
 
+// These are on each side of the sizes at which another region or district gets a count.
 fn any_counted_size() -> Size {
   each(region_cells, 3 * region_cells, district_cells, 2 * district_cells) + each(-1, 0, 1)
 }
@@ -163,17 +186,17 @@ fn region_edges(size: Size) -> List<Int> {
   Set.of(edges.filter(cell => 0 <= cell < size)).keys().sorted()
 }
 
-test "cells at the edges of regions are counted on the right side" {
+test "cells at the edges of regions are picked and counted on the right side" {
   size = any_counted_size()
   members = region_edges(size)
   var cells = set_of(size, members)
   for position, cell in members {
-    expect cells.count_range(0, cell) == position
+    expect cells.nth(position) == cell and cells.count_range(0, cell) == position
     expect cells.count_range(cell, size) == members.size - position
   }
 
   for position, cell in members {
-    expect cells.count_range(0, size - 1) == members.size - 1 - position
+    expect cells.nth(0) == cell and cells.count_range(0, size - 1) == members.size - 1 - position
     cells.clear(cell)
   }
 }
@@ -263,6 +286,8 @@ fn Model.previous_before(self, cell: Int) -> Int? {
   @members.keys().filter(other => other < cell).max()
 }
 
+fn Model.nth(self, position: Int) -> Int? { @members.keys().sorted().get(position) }
+
 fn Model.count_range(self, low: Int, high: Int) -> Int {
   @members.count(cell => low <= cell < high)
 }
@@ -334,6 +359,8 @@ fn follow(take empty: CellSet, steps: [Step]) {
       expect cells.previous_before(near) == model.previous_before(near)
       expect cells.count_range(size / 3, near) == model.count_range(size / 3, near)
       expect cells.count_range(near, size - 1) == model.count_range(near, size - 1)
+      position = model.count_range(0, near)
+      expect cells.nth(position) == model.nth(position)
     }
   }
 

@@ -35,9 +35,27 @@ pub fn Counts.below(self, bitmap: Bitmap, cell: Size) -> Int {
     + bitmap.count_from(first_block(region), cell)
 }
 
+// Returns the bitmap's set cell that has `n` set cells below it. There must be one.
+pub fn Counts.nth(self, bitmap: Bitmap, n: Size) -> Int {
+  (district, in_district) = pass_over(@districts, 0, n)
+  (region, in_region) = pass_over(@regions, first_region(district), in_district)
+  bitmap.nth_from(first_block(region), in_region)
+}
+
 pub fn Counts.reserved_bytes(self) -> Int { 4 * (@regions.size + @districts.size) }
 
 fn first_region(district: Size) -> Int { district << (district_shift - region_shift) }
 fn first_block(region: Size) -> Int { region << (region_shift - block_shift) }
 
 fn total(counts: [u32]) -> Int { counts.sum(count => Int(count)) }
+
+// Takes whole counts from `n` while it can. Returns the index where it stopped, and what's left.
+fn pass_over(counts: [u32], start: Size, n: Size) -> (Size, Size) {
+  var index = start, rest = n
+  while index < counts.size and counts[index] <= rest {
+    rest -= counts[index]
+    index += 1
+  }
+
+  (index, rest)
+}

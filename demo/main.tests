@@ -1,3 +1,4 @@
+import random
 import system { FakeStdout }
 
 test "a toppling can unsettle cells both behind the walk and ahead of it" {
@@ -33,6 +34,21 @@ test "it settles as a scan of every cell does" (side: Side, pours: Pours) {
 
   expect pile.settle() == topplings
   expect all_heights(pile) == heights and pile.unstable.is_empty()
+}
+
+test "toppling at random settles the thousand grains into the same pile as a walk" {
+  var rng = random.new(each(1, 2, 3)), walked = Sandpile(32_000), picked = Sandpile(32_000)
+  walked.pour(16_000, 16_000, 1000)
+  picked.pour(16_000, 16_000, 1000)
+  var topplings = 0
+  while not picked.unstable.is_empty() {
+    cell = picked.unstable.nth(rng.below(picked.unstable.count)) else panic("a cell is missing")
+    picked.topple(cell)
+    topplings += 1
+  }
+
+  expect topplings == 18_226 and walked.settle() == 18_226
+  expect picked.heights == walked.heights
 }
 
 fn all_heights(pile: Sandpile) -> List<Int> {
