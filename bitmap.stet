@@ -13,6 +13,22 @@ pub fn Bitmap.capacity(self) -> Int {
   }
 }
 
+// Sets these bits of one word, and returns those that were clear.
+pub inline fn Bitmap.set_bits(edit self, index: Size, mask: u64) -> u64 {
+  match edit self {
+    :flat(layers) => layers.set_bits(index, mask)
+    :packed(blocks) => blocks.set_bits(index, mask)
+  }
+}
+
+// Clears these bits of one word, and returns those that were set.
+pub inline fn Bitmap.clear_bits(edit self, index: Size, mask: u64) -> u64 {
+  match edit self {
+    :flat(layers) => layers.clear_bits(index, mask)
+    :packed(blocks) => blocks.clear_bits(index, mask)
+  }
+}
+
 // Counts the set cells from the start of a block up to, but not including, the cell `end`.
 pub fn Bitmap.count_from(self, first_block: Size, end: Size) -> Int {
   last_block = end >> block_shift

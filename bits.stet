@@ -96,6 +96,13 @@ pub spec fn is_among(position: Int, index: Int, word: u64) -> Bool {
   position / 64 == index and has_bit(word, position % 64)
 }
 
+// Whether all the bits of `word`, which is at `index` in its level, are for positions below `end`.
+pub spec fn are_below(index: Int, word: u64, end: Int) -> Bool {
+  every place in 0..64 {
+    if has_bit(word, place) { 64 * index + place < end }
+  }
+}
+
 // `part` has the bits of `word` at the places from..to, and no others.
 pub spec fn is_part(word: u64, part: u64, from: Int, to: Int) -> Bool {
   every place in 0..64 {

@@ -74,22 +74,21 @@ pub inline fn Blocks.has(self, cell: Size) -> Bool {
   @in_use.has(block) and @words[word_in(@slot_of(block), cell >> word_shift)] & bit(cell) != 0
 }
 
-// Returns whether the cell was clear.
-pub inline fn Blocks.set(edit self, cell: Size) -> Bool {
-  require cell < @capacity()
-  claim result == not (old self).is_set(cell)
-  claim is_with_cell((old self).slots(), @slots(), cell, true)
+// Sets these bits of one word of the bitmap, and returns those that were clear.
+pub inline fn Blocks.set_bits(edit self, index: Size, mask: u64) -> u64 {
+  require index < @words.size
+  proved require mask != 0
+  claim result == mask & ~(old self).bitmap_word(index)
+  claim is_with_word((old self).slots(), @slots(), index, (old self).bitmap_word(index) | mask)
 
-  block = cell >> block_shift
-  index = cell >> word_shift
+  block = index >> word_shift
   if @in_use.has(block) {
     slot = @slot_of(block)
     @summaries[slot] |= bit(index)
-    edit word = @words[word_in(slot, index)]
-    was_clear = word & bit(cell) == 0
-    word |= bit(cell)
-    proof keeping_a_slot((old self).slots(), @slots(), cell, true)
-    return was_clear
+    word = @words[word_in(slot, index)]
+    @words[word_in(slot, index)] = word | mask
+    proof keeping_a_slot((old self).slots(), @slots(), index, word | mask)
+    return mask & ~word
   }
 
   proof a_slot_is_free(@slots(), block)
@@ -99,35 +98,30 @@ pub inline fn Blocks.set(edit self, cell: Size) -> Bool {
   first_free = toggle_link(offset, @summaries[fresh])
   @directory[block] = offset
   @summaries[fresh] = bit(index)
-  @words[word_in(fresh, index)] = bit(cell)
+  @words[word_in(fresh, index)] = mask
   @in_use.set(block)
   spec section = block / 65_536
   @free_lists = proof_only(@free_lists.with_item_at(section, @free_lists[section][1..]))
-  proof taking_a_slot((old self).slots(), @slots(), cell)
-  true
+  proof taking_a_slot((old self).slots(), @slots(), index, mask)
+  mask
 }
 
-// Returns whether the cell was set.
-pub inline fn Blocks.clear(edit self, cell: Size) -> Bool {
-  require cell < @capacity()
-  claim result == (old self).is_set(cell)
-  claim is_with_cell((old self).slots(), @slots(), cell, false)
+// Clears these bits of one word of the bitmap, and returns those that were set.
+pub inline fn Blocks.clear_bits(edit self, index: Size, mask: u64) -> u64 {
+  require index < @words.size
+  claim result == mask & (old self).bitmap_word(index)
+  claim is_with_word((old self).slots(), @slots(), index, (old self).bitmap_word(index) & ~mask)
 
-  block = cell >> block_shift
-  if not @in_use.has(block) { return false }
-  index = cell >> word_shift
+  block = index >> word_shift
+  if not @in_use.has(block) { return 0 }
   offset = @directory[block]
   slot = slot_at(block, offset)
   word = @words[word_in(slot, index)]
-  proof {
-    bits.clearing_a_bit(word, cell)
-    bits.clearing_a_bit(@summaries[slot], index)
-  }
-
-  rest = word & ~bit(cell)
+  proof bits.clearing_a_bit(@summaries[slot], index)
+  rest = word & ~mask
   @words[word_in(slot, index)] = rest
-  proof if rest != 0 { keeping_a_slot((old self).slots(), @slots(), cell, false) }
-  if rest != 0 { return rest != word }
+  proof if rest != 0 { keeping_a_slot((old self).slots(), @slots(), index, rest) }
+  if rest != 0 { return mask & word }
   summary = @summaries[slot] & ~bit(index)
 
   // If that emptied the block, its slot goes to the front of the free list. A branch on that would
@@ -148,13 +142,13 @@ pub inline fn Blocks.clear(edit self, cell: Size) -> Bool {
   proof {
     linking_without_a_branch(summary, offset, (old @first_free)[section])
     if summary == 0 {
-      freeing_a_slot((old self).slots(), @slots(), cell)
+      freeing_a_slot((old self).slots(), @slots(), index)
     } else {
-      keeping_a_slot((old self).slots(), @slots(), cell, false)
+      keeping_a_slot((old self).slots(), @slots(), index, 0)
     }
   }
 
-  rest != word
+  mask & word
 }
 
 // Returns the lowest set cell that's at least `start`.
@@ -276,6 +270,8 @@ fn toggle_link(offset: u16, value: u64) -> u64 { value ^ (u64(offset) + 1) }
 
 pub spec fn Blocks.is_set(self, cell: Int) -> Bool { @slots().is_set(cell) }
 
+pub spec fn Blocks.bitmap_word(self, index: Int) -> u64 { @slots().bitmap_word(index) }
+
 // The fields of a Blocks without its claims, so that a lemma can show that a change keeps them.
 spec data Slots {
   in_use: Layers,
@@ -311,10 +307,18 @@ spec fn Slots.is_set(self, cell: Int) -> Bool {
     and has_bit(@word(@held_by(cell / 4096), cell / 64 % 64), cell % 64)
 }
 
-// `after` is `before` with this cell set or cleared.
-spec fn is_with_cell(before: Slots, after: Slots, cell: Int, is_set: Bool) -> Bool {
-  every other in 0..4096 * before.in_use.size {
-    after.is_set(other) == if other == cell { is_set } else { before.is_set(other) }
+spec fn Slots.bitmap_word(self, index: Int) -> u64 {
+  if index >= 0 and @in_use.is_set(index / 64) {
+    @word(@held_by(index / 64), index % 64)
+  } else {
+    0
+  }
+}
+
+// `after` is `before` with this word of the bitmap written.
+spec fn is_with_word(before: Slots, after: Slots, index: Int, word: u64) -> Bool {
+  every other in 0..64 * before.in_use.size {
+    after.bitmap_word(other) == if other == index { word } else { before.bitmap_word(other) }
   }
 }
 

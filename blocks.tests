@@ -2,6 +2,19 @@ import random
 
 const section_cells = 65_536 * block_cells
 
+// These two return whether the cell changed.
+fn Blocks.set(edit self, cell: Size) -> Bool { @set_bits(cell / 64, bit(cell)) != 0 }
+fn Blocks.clear(edit self, cell: Size) -> Bool { @clear_bits(cell / 64, bit(cell)) != 0 }
+
+test "several bits of a word change at once, and the last to go free the slot" {
+  var blocks = Blocks(2 * block_cells)
+  expect blocks.set_bits(65, 0b0110) == 0b0110 and blocks.set_bits(65, 0b1100) == 0b1000
+  expect blocks.clear_bits(65, 0b0011) == 0b0010 and blocks.clear_bits(1, 0b1111) == 0
+  expect blocks.first_from(0) == 65 * 64 + 2
+  expect blocks.clear_bits(65, 0b1111) == 0b1100
+  expect not blocks.in_use.has(1) and blocks.slots_are_accounted_for()
+}
+
 test "blocks that are far apart are kept side by side" {
   var blocks = Blocks(10 * block_cells)
   expect blocks.set(9 * block_cells + 65) and blocks.set(3) and not blocks.set(3)

@@ -15,6 +15,7 @@
 pub module
 
 import ./bitmap { Bitmap }
+import ./bits { bit, word_shift }
 import ./blocks { Blocks }
 import ./counts { Counts }
 import ./layers { Layers }
@@ -80,15 +81,7 @@ pub inline fn CellSet.set(edit self, cell: Int) {
   claim never panics
   claim never allocates
 
-  was_clear = match edit @bitmap {
-    :flat(layers) => {
-      is_clear = not layers.has(cell)
-      layers.set(cell)
-      is_clear
-    }
-    :packed(blocks) => blocks.set(cell)
-  }
-
+  was_clear = @bitmap.set_bits(cell >> word_shift, bit(cell)) != 0
   @count += Int(was_clear)
   @counts.add(cell, Int(was_clear))
   proof counting_a_change(old @bitmap, @bitmap, @size, cell)
@@ -103,15 +96,7 @@ pub inline fn CellSet.clear(edit self, cell: Int) {
   claim never allocates
 
   prove if @is_in_bitmap(cell) { not @is_empty() }
-  was_set = match edit @bitmap {
-    :flat(layers) => {
-      is_set = layers.has(cell)
-      layers.clear_if(true, cell)
-      is_set
-    }
-    :packed(blocks) => blocks.clear(cell)
-  }
-
+  was_set = @bitmap.clear_bits(cell >> word_shift, bit(cell)) != 0
   @count -= Int(was_set)
   @counts.add(cell, -Int(was_set))
   proof counting_a_change(old @bitmap, @bitmap, @size, cell)

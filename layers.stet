@@ -74,9 +74,20 @@ pub inline fn Layers.set(edit self, position: Size) {
     @is_set(other) == (other == position or (old self).is_set(other))
   }
 
-  index = position >> word_shift
-  @words[index] |= bit(position)
-  proof writing_a_bit(old @words, @words, @starts, @levels, 0, position, true)
+  proof bits.setting_a_bit(0, position)
+  _ = @set_bits(position >> word_shift, bit(position))
+}
+
+// Sets these bits of one word of the bitmap, and returns those that were clear.
+pub inline fn Layers.set_bits(edit self, index: Size, mask: u64) -> u64 {
+  require index < @size.ceil_div(64)
+  proved require mask != 0 and bits.are_below(index, mask, @size)
+  claim result == mask & ~(old self).bitmap_word(index)
+  claim @is_with_word(old self, index, (old self).bitmap_word(index) | mask)
+
+  word = @words[index]
+  @words[index] = word | mask
+  proof writing_the_bitmap(old @words, @words, @starts, @levels, index)
   spec before = @words
   group = index >> word_shift
   edit summary = @words[@starts[1] + group]
@@ -84,6 +95,7 @@ pub inline fn Layers.set(edit self, position: Size) {
   summary |= bit(index)
   proof writing_a_bit(before, @words, @starts, @levels, 1, index, true)
   if not was_group_in_use { mark_in_use(edit @words, @starts, @levels, group) }
+  mask & ~word
 }
 
 // This and mark_empty aren't methods, since the summaries aren't exact until they return.
@@ -118,13 +130,22 @@ pub inline fn Layers.clear_if(edit self, is_wanted: Bool, position: Size) {
     @is_set(other) == ((old self).is_set(other) and not (is_wanted and other == position))
   }
 
-  index = position >> word_shift
-  spec stays_set = @is_set(position) and not is_wanted
+  proof bits.setting_a_bit(0, position)
+  _ = @clear_bits(position >> word_shift, bit_if(is_wanted, position))
+}
+
+// Clears these bits of one word of the bitmap, and returns those that were set.
+pub inline fn Layers.clear_bits(edit self, index: Size, mask: u64) -> u64 {
+  require index < @size.ceil_div(64)
+  claim result == mask & (old self).bitmap_word(index)
+  claim @is_with_word(old self, index, (old self).bitmap_word(index) & ~mask)
+
   prove is_summarized(@words, @starts, 1, index)
-  rest = @words[index] & ~bit_if(is_wanted, position)
+  word = @words[index]
+  rest = word & ~mask
   prove if rest != 0 { has_bit(@words[@starts[1] + index / 64], index % 64) }
   @words[index] = rest
-  proof writing_a_bit(old @words, @words, @starts, @levels, 0, position, stays_set)
+  proof writing_the_bitmap(old @words, @words, @starts, @levels, index)
   spec before = @words
   group = index >> word_shift
   edit summary = @words[@starts[1] + group]
@@ -132,6 +153,7 @@ pub inline fn Layers.clear_if(edit self, is_wanted: Bool, position: Size) {
   is_group_empty = summary == 0
   proof writing_a_bit(before, @words, @starts, @levels, 1, index, rest != 0)
   if is_group_empty { mark_empty(edit @words, @starts, @levels, group) }
+  mask & word
 }
 
 fn mark_empty(edit words: [u64], starts: Starts, levels: Levels, group: Size) {
@@ -430,6 +452,15 @@ fn Layers.word(self, level: Size, index: Size) -> u64 {
 // The claims are written in terms of these definitions, which share no code with the layers.
 
 pub spec fn Layers.is_set(self, position: Int) -> Bool { bit_at(@words, @starts, 0, position) }
+
+pub spec fn Layers.bitmap_word(self, index: Int) -> u64 { word_at(@words, @starts, 0, index) }
+
+// The bitmap is `before`'s with this word written.
+pub spec fn Layers.is_with_word(self, before: Layers, index: Int, word: u64) -> Bool {
+  every other in 0..(before.size + 63) / 64 {
+    @bitmap_word(other) == if other == index { word } else { before.bitmap_word(other) }
+  }
+}
 
 spec fn bit_at(words: [u64], starts: Starts, level: Int, position: Int) -> Bool {
   position >= 0 and has_bit(word_at(words, starts, level, position / 64), position % 64)

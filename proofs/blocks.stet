@@ -40,16 +40,15 @@ spec fn Slots.is_valid(self) -> Bool {
     and @none_are_lost()
 }
 
-// A cell's bit has been written in this slot, and no other slot has changed.
-spec fn is_written(before: Slots, after: Slots, slot: Int, cell: Int, is_set: Bool) -> Bool {
-  place = cell / 64 % 64
-  0 <= cell < 4096 * before.in_use.size
+// A word of the bitmap has been written in this slot, and no other slot has changed.
+spec fn is_written(before: Slots, after: Slots, slot: Int, index: Int, word: u64) -> Bool {
+  place = index % 64
+  0 <= index < 64 * before.in_use.size
     and 0 <= slot < before.in_use.size
     and before.has_sizes(before.in_use.size)
     and after.has_sizes(before.in_use.size)
-    and after.words == before.words.with_item_at(64 * slot + place, after.word(slot, place))
+    and after.words == before.words.with_item_at(64 * slot + place, word)
     and after.summaries == before.summaries.with_item_at(slot, after.summary(slot))
-    and bits.is_with_bit(before.word(slot, place), after.word(slot, place), cell % 64, is_set)
 }
 
 spec fn is_with_block(before: Layers, after: Layers, block: Int, is_in_use: Bool) -> Bool {
@@ -58,11 +57,11 @@ spec fn is_with_block(before: Layers, after: Layers, block: Int, is_in_use: Bool
   }
 }
 
-proof fn other_slots_stay(before: Slots, after: Slots, slot: Int, cell: Int, is_set: Bool) {
-  require is_written(before, after, slot, cell, is_set)
+proof fn other_slots_stay(before: Slots, after: Slots, slot: Int, index: Int, word: u64) {
+  require is_written(before, after, slot, index, word)
   claim every other in 0..before.in_use.size {
     every place in 0..64 {
-      (other == slot and place == cell / 64 % 64)
+      (other == slot and place == index % 64)
         or after.word(other, place) == before.word(other, place)
     }
   }
@@ -114,25 +113,20 @@ proof fn a_slot_is_free(slots: Slots, block: Int) {
   prove blocks_in(section, slots.in_use.size)[block % 65_536] == block
 }
 
-proof fn keeping_a_slot(before: Slots, after: Slots, cell: Int, is_set: Bool) {
-  spec slot = before.held_by(cell / 4096)
-  spec place = cell / 64 % 64
+proof fn keeping_a_slot(before: Slots, after: Slots, index: Int, word: u64) {
+  spec slot = before.held_by(index / 64)
+  spec place = index % 64
 
-  require before.is_valid(), before.in_use.is_set(cell / 4096)
-  require is_written(before, after, slot, cell, is_set), after.summary(slot) != 0
-  require bits.is_with_bit(
-    before.summary(slot),
-    after.summary(slot),
-    place,
-    after.word(slot, place) != 0,
-  )
-  require is_with_block(before.in_use, after.in_use, cell / 4096, true)
+  require before.is_valid(), before.in_use.is_set(index / 64)
+  require is_written(before, after, slot, index, word), after.summary(slot) != 0
+  require bits.is_with_bit(before.summary(slot), after.summary(slot), place, word != 0)
+  require is_with_block(before.in_use, after.in_use, index / 64, true)
   require after.directory == before.directory
   require after.first_free == before.first_free, after.free_lists == before.free_lists
 
-  claim after.is_valid() and is_with_cell(before, after, cell, is_set)
+  claim after.is_valid() and is_with_word(before, after, index, word)
 
-  other_slots_stay(before, after, slot, cell, is_set)
+  other_slots_stay(before, after, slot, index, word)
   prove every block in 0..before.in_use.size { after.held_by(block) == before.held_by(block) }
   prove before.is_summary_exact(slot)
   prove every other in 0..before.in_use.size {
@@ -147,20 +141,20 @@ proof fn keeping_a_slot(before: Slots, after: Slots, cell: Int, is_set: Bool) {
     offsets.size
       == blocks_in(section, after.in_use.size).count(other => not after.in_use.is_set(other))
   } by {
-    counting_unused_blocks(before.in_use, after.in_use, cell / 4096, true, section)
+    counting_unused_blocks(before.in_use, after.in_use, index / 64, true, section)
   }
 }
 
-proof fn taking_a_slot(before: Slots, after: Slots, cell: Int) {
-  spec block = cell / 4096
+proof fn taking_a_slot(before: Slots, after: Slots, index: Int, word: u64) {
+  spec block = index / 64
   spec section = block / 65_536
   spec offset = before.free_lists[section][0]
   spec slot = 65_536 * section + Int(offset)
 
-  require before.is_valid(), 0 <= cell < 4096 * before.in_use.size, not before.in_use.is_set(block)
+  require before.is_valid(), 0 <= index < 64 * before.in_use.size, not before.in_use.is_set(block)
   require before.free_lists[section].size > 0
-  require is_written(before, after, slot, cell, true)
-  require bits.is_with_bit(0, after.summary(slot), cell / 64 % 64, true)
+  require is_written(before, after, slot, index, word), word != 0
+  require bits.is_with_bit(0, after.summary(slot), index % 64, true)
   require is_with_block(before.in_use, after.in_use, block, true)
   require after.directory == before.directory.with_item_at(block, offset)
   require after.first_free
@@ -168,16 +162,15 @@ proof fn taking_a_slot(before: Slots, after: Slots, cell: Int) {
   require after.free_lists
     == before.free_lists.with_item_at(section, before.free_lists[section][1..])
 
-  claim after.is_valid() and is_with_cell(before, after, cell, true)
+  claim after.is_valid() and is_with_word(before, after, index, word)
 
-  other_slots_stay(before, after, slot, cell, true)
+  other_slots_stay(before, after, slot, index, word)
   prove every other in 0..before.in_use.size {
     after.held_by(other) == if other == block { slot } else { before.held_by(other) }
   }
 
   prove before.is_unused(slot)
-  prove has_bit(after.summary(slot), cell / 64 % 64)
-    and has_bit(after.word(slot, cell / 64 % 64), cell % 64)
+  prove has_bit(after.summary(slot), index % 64)
   prove after.is_summary_exact(slot)
   prove every other in 0..before.in_use.size {
     if other != slot and before.is_unused(other) { after.is_unused(other) }
@@ -194,15 +187,15 @@ proof fn taking_a_slot(before: Slots, after: Slots, cell: Int) {
   }
 }
 
-proof fn freeing_a_slot(before: Slots, after: Slots, cell: Int) {
-  spec block = cell / 4096
+proof fn freeing_a_slot(before: Slots, after: Slots, index: Int) {
+  spec block = index / 64
   spec section = block / 65_536
   spec offset = before.directory[block]
   spec slot = before.held_by(block)
 
   require before.is_valid(), before.in_use.is_set(block)
-  require is_written(before, after, slot, cell, false), after.word(slot, cell / 64 % 64) == 0
-  require bits.is_with_bit(before.summary(slot), 0, cell / 64 % 64, false)
+  require is_written(before, after, slot, index, 0)
+  require bits.is_with_bit(before.summary(slot), 0, index % 64, false)
   require is_with_block(before.in_use, after.in_use, block, false)
   require after.directory == before.directory
   require after.next_free(section, offset) == before.first_free[section]
@@ -210,9 +203,9 @@ proof fn freeing_a_slot(before: Slots, after: Slots, cell: Int) {
   require after.free_lists
     == before.free_lists.with_item_at(section, [offset] + before.free_lists[section])
 
-  claim after.is_valid() and is_with_cell(before, after, cell, false)
+  claim after.is_valid() and is_with_word(before, after, index, 0)
 
-  other_slots_stay(before, after, slot, cell, false)
+  other_slots_stay(before, after, slot, index, 0)
   prove every other in 0..before.in_use.size { after.held_by(other) == before.held_by(other) }
   prove before.is_summary_exact(slot)
   prove after.is_unused(slot)

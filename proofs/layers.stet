@@ -20,8 +20,8 @@ spec fn is_exact_except(
 }
 
 spec fn has_same_bitmap(before: [u64], after: [u64], starts: Starts) -> Bool {
-  every position in 0..64 * starts[1] {
-    bit_at(after, starts, 0, position) == bit_at(before, starts, 0, position)
+  every index in 0..starts[1] {
+    word_at(after, starts, 0, index) == word_at(before, starts, 0, index)
   }
 }
 
@@ -47,6 +47,26 @@ proof fn writing_a_word(
   }
 }
 
+proof fn writing_the_bitmap(
+  before: [u64],
+  after: [u64],
+  starts: Starts,
+  levels: Levels,
+  index: Int,
+) {
+  require is_laid_out(starts, levels, before.size), 0 <= index < starts[1]
+  require after.size == before.size, after == before.with_item_at(index, after[index])
+  require is_exact(before, starts, levels)
+
+  claim is_exact_except(after, starts, levels, 1, index)
+  claim every other in 0..starts[1] {
+    word_at(after, starts, 0, other)
+      == if other == index { after[index] } else { word_at(before, starts, 0, other) }
+  }
+
+  writing_a_word(before, after, starts, levels, 0, index, after[index])
+}
+
 proof fn writing_a_bit(
   before: [u64],
   after: [u64],
@@ -60,20 +80,17 @@ proof fn writing_a_bit(
   spec at = starts[level] + index
 
   require is_laid_out(starts, levels, before.size),
-    0 <= level < levels,
+    1 <= level < levels,
     0 <= position < 64 * word_count(starts, level)
   require after.size == before.size, after == before.with_item_at(at, after[at])
   require bits.is_with_bit(before[at], after[at], position % 64, is_set)
-  require level == 0 or is_set == (word_at(before, starts, level - 1, position) != 0)
+  require is_set == (word_at(before, starts, level - 1, position) != 0)
   require is_exact_except(before, starts, levels, level, position)
 
   claim word_at(after, starts, level, index) == after[at]
   claim is_exact_except(after, starts, levels, level + 1, index)
   claim if (before[at] != 0) == (after[at] != 0) { is_exact(after, starts, levels) }
-  claim every other in 0..64 * starts[1] {
-    bit_at(after, starts, 0, other)
-      == if level == 0 and other == position { is_set } else { bit_at(before, starts, 0, other) }
-  }
+  claim has_same_bitmap(before, after, starts)
 
   writing_a_word(before, after, starts, levels, level, index, after[at])
   prove word_at(before, starts, level, index) == before[at]
