@@ -19,6 +19,12 @@ pub fn all_bits_if(is_wanted: Bool) -> u64 { u64.wrap(-Int(is_wanted)) }
 pub fn bits_above(position: Size) -> u64 { ~u64(1) <<% (position & place_mask) }
 pub fn bits_below(position: Size) -> u64 { bit(position) - 1 }
 
+// The bits from `first` to `last`, including both. They must be in the same word.
+pub fn bits_between(first: Size, last: Size) -> u64 { ~(bits_below(first) | bits_above(last)) }
+
+// The first position of the next word.
+pub fn word_end(position: Size) -> Int { (position | place_mask) + 1 }
+
 // Returns the position of the lowest bit of `word`, which is at `index` in its level. An empty word
 // here would mean that a summary was wrong.
 pub fn lowest_position(index: Size, word: u64) -> Int {

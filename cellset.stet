@@ -15,7 +15,7 @@
 pub module
 
 import ./bitmap { Bitmap }
-import ./bits { bit, word_shift }
+import ./bits { bit, bits_between, word_end, word_shift }
 import ./blocks { Blocks }
 import ./counts { Counts }
 import ./layers { Layers }
@@ -100,6 +100,48 @@ pub inline fn CellSet.clear(edit self, cell: Int) {
   @count -= Int(was_set)
   @counts.add(cell, -Int(was_set))
   proof counting_a_change(old @bitmap, @bitmap, @size, cell)
+}
+
+// Sets the cells from `low` up to, but not including, `high`, and returns how many were clear.
+pub fn CellSet.set_range(edit self, low: Int, high: Int) -> Int {
+  require 0 <= low <= high <= @size
+
+  count_before = @count
+  var done = low
+  while done < high {
+    end = min(word_end(done), high)
+    @set_in_word(done, end)
+    done = end
+  }
+
+  @count - count_before
+}
+
+inline fn CellSet.set_in_word(edit self, low: Size, high: Size) {
+  added = @bitmap.set_bits(low >> word_shift, bits_between(low, high - 1))
+  @count += added.count_ones()
+  @counts.add(low, added.count_ones())
+}
+
+// Clears the cells from `low` up to, but not including, `high`, and returns how many were set. It
+// only visits the words that have a cell set.
+pub fn CellSet.clear_range(edit self, low: Int, high: Int) -> Int {
+  require 0 <= low <= high <= @size
+
+  count_before = @count
+  var done = low
+  while @next_after(done - 1) is some(cell) and cell < high {
+    done = min(word_end(cell), high)
+    @clear_in_word(cell, done)
+  }
+
+  count_before - @count
+}
+
+inline fn CellSet.clear_in_word(edit self, low: Size, high: Size) {
+  removed = @bitmap.clear_bits(low >> word_shift, bits_between(low, high - 1))
+  @count -= removed.count_ones()
+  @counts.add(low, -removed.count_ones())
 }
 
 pub fn CellSet.is_empty(self) -> Bool {

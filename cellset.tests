@@ -201,6 +201,102 @@ test "cells at the edges of regions are picked and counted on the right side" {
   }
 }
 
+test "setting or clearing a range returns how many cells it changed" {
+  var cells = set_of(130, [0, 63, 64, 129])
+  expect cells.set_range(60, 130) == 67
+  expect cells.set_range(60, 130) == 0
+  expect cells.count == 71 and cells.nth(1) == 60 and cells.nth(70) == 129
+  expect cells.next_after(129) is none
+  expect cells.clear_range(1, 129) == 69
+  expect cells.count == 2 and cells.next_after(0) == 129
+}
+
+test "an empty range changes nothing" {
+  var cells = set_of(130, [0, 64]), nothing = any_empty_set(0)
+  for at in [0, 1, 64, 65, 130] {
+    expect cells.set_range(at, at) == 0 and cells.clear_range(at, at) == 0
+  }
+
+  expect cells.count == 2 and cells.has(0) and cells.has(64)
+  expect nothing.set_range(0, 0) == 0 and nothing.clear_range(0, 0) == 0
+}
+
+test "a range that's backward or reaches outside the set can't be set or cleared" {
+  sim.allow_panics(1)
+  (low, high) = each((-1, 5), (0, 131), (9, 8), (131, 131))
+  is_setting = each(true, false)
+  is_packed = each(false, true)
+  expect tasks.isolated(() => {
+    var cells = if is_packed { packed_set(130) } else { CellSet(130) }
+    if is_setting { cells.set_range(low, high) } else { cells.clear_range(low, high) }
+  }) fails tasks.StopReport { .. }
+}
+
+test "a range can cross from one section to the next" {
+  var cells = CellSet(1_000_000_000)
+  for cell in [7, 999_999_999] { cells.set(cell) }
+  expect cells.set_range(268_431_000, 268_440_000) == 9000
+  expect cells.count_range(0, 268_435_456) == 4457
+  expect cells.nth(4457) == 268_435_456 and cells.nth(9001) == 999_999_999
+  expect cells.clear_range(268_431_001, 268_439_999) == 8998
+  expect cells.count == 4 and cells.next_after(268_431_000) == 268_439_999
+}
+
+test "a walk meets ranges that are set ahead of it, and not those that are cleared" {
+  var cells = set_of(10_000, [10, 5000, 9000]), met = List<Int>(), at = cells.first()
+  while at is some(cell) {
+    met.push(cell)
+    if cell == 10 {
+      expect cells.clear_range(4096, 8192) == 1
+      expect cells.set_range(0, 3) == 3 and cells.set_range(9998, 10_000) == 2
+    }
+
+    at = cells.next_after(cell)
+  }
+
+  expect met == [10, 9000, 9998, 9999] and cells.nth(3) == 10
+}
+
+test "in a full set, each cell's position is its number" {
+  size = each(region_cells, district_cells) + each(-1, 0, 1)
+  var cells = CellSet(size)
+  expect cells.set_range(0, size) == size
+  for cell in region_edges(size) {
+    expect cells.nth(cell) == cell and cells.count_range(0, cell) == cell
+  }
+
+  expect cells.nth(size) is none and cells.clear_range(1, size - 1) == size - 2
+  expect cells.nth(1) == size - 1 and cells.count_range(0, size - 1) == 1
+}
+
+// Ranges of every length overlap and split each other, and a third of their ends are at a word's
+// edge.
+test "changing a range leaves a set as changing its cells one at a time does" {
+  set_time_limit(120s)
+  size = each(1, 64, 130, 4097, 20_001, 2 * region_cells + 70)
+  var rng = random.new(u64(size)), ranged = any_empty_set(size)
+  var single = copy ranged
+  for _ in 0..150 {
+    low = rough_edge(edit rng, rng.below(size + 1))
+    high = rough_edge(edit rng, low + rng.below(1 << rng.below(18))).clamp(low, size)
+    is_setting = rng.chance(0.5)
+    var changed = 0
+    for cell in low..high {
+      changed += Int(single.has(cell) != is_setting)
+      if is_setting { single.set(cell) } else { single.clear(cell) }
+    }
+
+    expect ranged.count_range(low, high) == if is_setting { high - low - changed } else { changed }
+    reported = if is_setting { ranged.set_range(low, high) } else { ranged.clear_range(low, high) }
+    expect reported == changed and ranged.count == single.count
+    expect ranged.words() == single.words() and ranged.counts == single.counts
+  }
+}
+
+fn rough_edge(edit rng: random.Rng, cell: Int) -> Int {
+  cell - cell % [1, 1, 1, 1, 64, 4096][rng.below(6)]
+}
+
 test "the bitmap and its summaries are whole words" {
   (size, bytes) = each((0, (0, 0)), (1, (8, 8)), (65, (16, 8)), (4096, (512, 8)), (4097, (520, 24)))
   cells = CellSet(size)
@@ -277,7 +373,7 @@ fn set_of(size: Size, members: [Int]) -> CellSet {
   cells
 }
 
-// The plain version, which is written from SPEC.md and calls nothing of the package's.
+// The plain version, which is written from the requirements and calls nothing of the package's.
 type Model { size: Size, members: Set<Int> = Set() }
 
 fn Model.next_after(self, cell: Int) -> Int? { @members.keys().filter(other => other > cell).min() }
@@ -290,6 +386,18 @@ fn Model.nth(self, position: Int) -> Int? { @members.keys().sorted().get(positio
 
 fn Model.count_range(self, low: Int, high: Int) -> Int {
   @members.count(cell => low <= cell < high)
+}
+
+fn Model.set_range(edit self, low: Int, high: Int) -> Int {
+  changed = high - low - @count_range(low, high)
+  for cell in low..high { @members.add(cell) }
+  changed
+}
+
+fn Model.clear_range(edit self, low: Int, high: Int) -> Int {
+  changed = @count_range(low, high)
+  @members.retain(cell => not low <= cell < high)
+  changed
 }
 
 // Builds every level from scratch.
@@ -327,7 +435,7 @@ fn Pick.cell(self, size: Size) -> Int {
   if @is_from_end { size - 1 - number % size } else { number % size }
 }
 
-type Step = set(Pick) | clear(Pick) | clear_member(u8)
+type Step = set(Pick) | clear(Pick) | clear_member(u8) | set_run(Pick, u8) | clear_range(Pick, Pick)
 
 // Takes the steps in a set and in the model, and compares the two after each.
 fn follow(take empty: CellSet, steps: [Step]) {
@@ -335,19 +443,30 @@ fn follow(take empty: CellSet, steps: [Step]) {
   var cells = empty, model = Model { size }
   for step in steps {
     cell = match step {
-      :set(pick) | :clear(pick) => pick.cell(size)
+      :set(pick) | :clear(pick) | :set_run(pick, _) | :clear_range(pick, _) => pick.cell(size)
       :clear_member(n) => {
         if model.members.is_empty() { continue }
         model.members.keys()[Int(n) % model.members.size]
       }
     }
 
-    if step is :set(_) {
-      cells.set(cell)
-      model.members.add(cell)
-    } else {
-      cells.clear(cell)
-      _ = model.members.swap_remove(cell)
+    match step {
+      :set(_) => {
+        cells.set(cell)
+        model.members.add(cell)
+      }
+      :clear(_) | :clear_member(_) => {
+        cells.clear(cell)
+        _ = model.members.swap_remove(cell)
+      }
+      :set_run(_, length) => {
+        high = min(cell + length, size)
+        expect cells.set_range(cell, high) == model.set_range(cell, high)
+      }
+      :clear_range(_, other) => {
+        (low, high) = (min(cell, other.cell(size)), max(cell, other.cell(size)) + 1)
+        expect cells.clear_range(low, high) == model.clear_range(low, high)
+      }
     }
 
     expect cells.count == model.members.size
@@ -395,16 +514,29 @@ test "a packed set agrees with the model" {
 fn follow_at_random(take empty: CellSet) {
   var rng = random.new(u64(empty.size))
   steps = List.filled_by(600, _ => random_step(edit rng))
-  follow(empty, steps)
+  follow(empty, steps + List.filled_by(100, _ => random_range_step(edit rng)))
 }
 
 // Clearing is as likely as setting, so words at every level keep filling and emptying.
 fn random_step(edit rng: random.Rng) -> Step {
-  var pick = Pick { places: [:lowest; 5], is_from_end: rng.chance(0.5) }
-  for edit place in pick.places { place = Place.all[rng.below(Place.all.size)] }
+  pick = random_pick(edit rng)
   match rng.below(5) {
     0 | 1 => :set(pick)
     2 => :clear(pick)
     else => :clear_member(u8(rng.below(256)))
   }
+}
+
+fn random_range_step(edit rng: random.Rng) -> Step {
+  match rng.below(4) {
+    0 => :set_run(random_pick(edit rng), u8(rng.below(256)))
+    1 => :clear_range(random_pick(edit rng), random_pick(edit rng))
+    else => random_step(edit rng)
+  }
+}
+
+fn random_pick(edit rng: random.Rng) -> Pick {
+  var pick = Pick { places: [:lowest; 5], is_from_end: rng.chance(0.5) }
+  for edit place in pick.places { place = Place.all[rng.below(Place.all.size)] }
+  pick
 }
