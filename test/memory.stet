@@ -49,6 +49,15 @@ fn main() -> u8 {
   // Scattered cells are shared out among the sections.
   if not is_as_promised(cells, peak_bytes() - at_start, unstable_cells) { return 1 }
 
+  // Picking, counting and clearing the whole range touch no block that's out of use.
+  for position in 0..cells.count {
+    cell = cells.nth(position) else panic("a pick found nothing")
+    if cells.count_range(0, cell) != position { panic("a count and a pick disagree") }
+  }
+
+  _ = cells.clear_range(0, size)
+  if not is_as_promised(cells, peak_bytes() - at_start, unstable_cells) { return 1 }
+
   // A front that slides down the table is wholly in each section in turn.
   for block in 0..size / block_cells {
     cell = block * block_cells
