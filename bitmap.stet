@@ -1,5 +1,7 @@
 // A set's bitmap and summaries, in either layout.
 
+part proofs/bitmap
+
 import ./bits { count_bits, count_bits_below, nth_bit }
 import ./blocks { Blocks, block_cells, block_shift }
 import ./layers { Layers }
@@ -15,35 +17,84 @@ pub fn Bitmap.capacity(self) -> Int {
 
 // Sets these bits of one word, and returns those that were clear.
 pub inline fn Bitmap.set_bits(edit self, index: Size, mask: u64) -> u64 {
-  match edit self {
+  proved require 64 * index < @capacity() and mask != 0 and bits.are_below(index, mask, @capacity())
+  claim every cell in 0..@capacity() {
+    @is_set(cell) == ((old self).is_set(cell) or bits.is_among(cell, index, mask))
+  }
+
+  claim differ_by(old self, self, index, result) and result & ~mask == 0
+
+  added = match edit self {
     :flat(layers) => layers.set_bits(index, mask)
     :packed(blocks) => blocks.set_bits(index, mask)
   }
+
+  proof setting_bits(old self, self, index, mask)
+  added
 }
 
 // Clears these bits of one word, and returns those that were set.
 pub inline fn Bitmap.clear_bits(edit self, index: Size, mask: u64) -> u64 {
-  match edit self {
+  proved require 64 * index < @capacity()
+  claim every cell in 0..@capacity() {
+    @is_set(cell) == ((old self).is_set(cell) and not bits.is_among(cell, index, mask))
+  }
+
+  claim differ_by(self, old self, index, result) and result & ~mask == 0
+
+  removed = match edit self {
     :flat(layers) => layers.clear_bits(index, mask)
     :packed(blocks) => blocks.clear_bits(index, mask)
   }
+
+  proof clearing_bits(old self, self, index, mask)
+  removed
 }
 
 // Counts the set cells from the start of a block up to, but not including, the cell `end`.
 pub fn Bitmap.count_from(self, first_block: Size, end: Size) -> Int {
+  proved require 4096 * first_block <= end < @capacity()
+  claim result == @count(end) - @count(4096 * first_block)
+
   last_block = end >> block_shift
   var count = 0
-  for block in first_block..last_block { count += @count_in(block) }
+  for block in first_block..last_block {
+    invariant count == @count(4096 * block) - @count(4096 * first_block)
+
+    count += @count_in(block)
+  }
+
+  proof counting_in_a_block(self, last_block, @words_of(last_block), end % 4096)
   count + count_bits_below(@words_of(last_block), end % block_cells)
 }
 
 // Passes over `n` set cells from the start of a block, and returns the next. There must be one.
 pub fn Bitmap.nth_from(self, first_block: Size, n: Size) -> Int {
+  spec position = @count(4096 * first_block) + n
+
+  proved require 4096 * first_block < @capacity() and position < @count(@capacity())
+  claim result >= 0 and @is_set(result) and @count(result) == position
+
   var block = first_block, rest = n
   loop {
+    invariant 4096 * block < @capacity() and rest == position - @count(4096 * block) and rest >= 0
+    decreases @capacity() - block
+
     count = @count_in(block)
     if rest < count {
-      return (block << block_shift) + nth_bit(@words_of(block), rest)
+      words = @words_of(block)
+      proof {
+        counting_in_a_block(self, block, words, 4096)
+        bits.counting_past_the_end(words, 4096)
+      }
+
+      offset = nth_bit(words, rest)
+      proof counting_in_a_block(self, block, words, offset)
+      return (block << block_shift) + offset
+    }
+
+    proof if 4096 * (block + 1) >= @capacity() {
+      counts_rise(self, @capacity(), 4096 * (block + 1))
     }
 
     rest -= count
@@ -53,12 +104,23 @@ pub fn Bitmap.nth_from(self, first_block: Size, n: Size) -> Int {
 
 // Most of a sparse set's blocks have no words, and aren't worth a call.
 inline fn Bitmap.count_in(self, block: Size) -> Int {
+  proved require 4096 * block < @capacity()
+  claim result == @count(4096 * (block + 1)) - @count(4096 * block)
+
   words = @words_of(block)
+  proof {
+    counting_in_a_block(self, block, words, 4096)
+    bits.counting_past_the_end(words, 4096)
+  }
+
   if words.is_empty() { 0 } else { count_bits(words) }
 }
 
 // Returns a block's words. Any that are missing from the end have no cell set.
 inline fn Bitmap.words_of(self, block: Size) -> [u64] {
+  proved require 4096 * block < @capacity()
+  claim @has_words(block, result)
+
   match self {
     :flat(layers) => layers.words_of(block)
     :packed(blocks) => blocks.words_of(block)
@@ -83,3 +145,18 @@ pub spec fn Bitmap.has_room_for(self, size: Int) -> Bool {
 
 // How many set cells a plain scan finds below `end`.
 pub spec fn Bitmap.count(self, end: Int) -> Int { range_list(0, end).count(cell => @is_set(cell)) }
+
+spec fn Bitmap.has_words(self, block: Int, words: [u64]) -> Bool {
+  words.size <= 64
+    and every at in 0..4096 { bits.has_position(words, at) == @is_set(4096 * block + at) }
+}
+
+// The word at `index` has `change` more cells set than in `before`, and each other word has as
+// many.
+pub spec fn Bitmap.has_gained(self, before: Bitmap, index: Int, change: Int) -> Bool {
+  @capacity() == before.capacity() and every end in 0..@capacity() + 1 {
+    if end % 64 == 0 {
+      @count(end) == before.count(end) + if end > 64 * index { change } else { 0 }
+    }
+  }
+}

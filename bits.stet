@@ -3,6 +3,8 @@
 // A position splits into the index of its word, which is also its position in the summary above,
 // and its place in that word.
 
+part proofs/bits
+
 pub const word_shift = 6
 pub const place_mask = 63
 
@@ -45,32 +47,76 @@ pub fn highest_position(index: Size, word: u64) -> Int {
 
 // `simd` lets this use the processor's own way of counting bits, which is six times as fast.
 pub simd fn count_bits(words: [u64]) -> Int {
+  claim result == scan_count(words, 64 * words.size)
+
   var count = 0
-  for word in words { count += word.count_ones() }
+  for index, word in words {
+    invariant count == scan_count(words, 64 * index) and count <= 64 * index
+
+    proof passing_a_word(words, index)
+    count += word.count_ones()
+  }
+
   count
 }
 
 // Counts the bits below a position, which may be past the last word.
 pub fn count_bits_below(words: [u64], position: Size) -> Int {
+  claim result == scan_count(words, position)
+
   index = position >> word_shift
+  proof if index >= words.size { counting_past_the_end(words, position) }
   if index >= words.size { return count_bits(words) }
+  proof {
+    counting_in_a_word(words, index, position % 64)
+    counting_below(words[index], position)
+  }
+
+  prove scan_count(words[..index], 64 * index) == scan_count(words, 64 * index)
   count_bits(words[..index]) + (words[index] & bits_below(position)).count_ones()
 }
 
 // Returns the position of the bit that has `n` bits below it. The words must have one.
 pub fn nth_bit(words: [u64], n: Size) -> Int {
+  proved require n < scan_count(words, 64 * words.size)
+  claim 0 <= result < 64 * words.size
+  claim has_position(words, result) and scan_count(words, result) == n
+
   var index: Size = 0, rest = n
   loop {
+    invariant index < words.size and rest == n - scan_count(words, 64 * index) and rest >= 0
+    decreases words.size - index
+
+    proof passing_a_word(words, index)
     count = words[index].count_ones()
-    if rest < count { return (index << word_shift) + nth_place(words[index], rest) }
+    if rest < count {
+      place = nth_place(words[index], rest)
+      proof counting_in_a_word(words, index, place)
+      return (index << word_shift) + place
+    }
+
     rest -= count
     index += 1
   }
 }
 
 fn nth_place(word: u64, n: Size) -> Int {
+  proved require n < word.count_ones()
+  claim has_bit(word, result) and count_in_word(word, result) == n
+
   var rest = word
-  for _ in 0..n { rest &= rest - 1 }
+  for dropped in 0..n {
+    invariant is_top_of(word, rest) and rest.count_ones() == word.count_ones() - dropped
+
+    proof dropping_a_bit(word, rest)
+    rest &= rest - 1
+  }
+
+  proof {
+    counting_dropped_bits(word, rest)
+    counting_below(word, rest.trailing_zeros())
+  }
+
   rest.trailing_zeros()
 }
 
@@ -139,4 +185,22 @@ pub proof fn choosing_a_word(word: u64, mask: u64, other: u64) {
   spec chooser = rest | all_bits_if(rest == 0)
 
   claim if rest != 0 { word & chooser == rest } else { other & chooser == other }
+}
+
+// Whether a row of words has the bit at this position. It counts as empty beyond its end.
+pub spec fn has_position(words: [u64], position: Int) -> Bool {
+  has_bit(words.get(position / 64) else 0, position % 64)
+}
+
+// How many bits a plain scan finds below `end`.
+pub spec fn scan_count(words: [u64], end: Int) -> Int {
+  range_list(0, end).count(position => has_position(words, position))
+}
+
+pub proof fn masking_between(first: Size, last: Size) {
+  require first <= last and first / 64 == last / 64
+  claim bits_between(first, last) != 0
+  claim every place in 0..64 {
+    has_bit(bits_between(first, last), place) == (first % 64 <= place <= last % 64)
+  }
 }

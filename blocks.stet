@@ -236,6 +236,10 @@ fn Blocks.highest_beneath(self, block: Size, slot: Size, summary: u64) -> Int {
 // Returns a block's 64 words, or no words if it has no cell set.
 pub inline fn Blocks.words_of(self, block: Size) -> [u64] {
   require block < @in_use.size
+  claim result.size <= 64
+  claim every place in 0..64 {
+    (result.get(place) else 0) == @bitmap_word(64 * block + place)
+  }
 
   if not @in_use.has(block) { return [] }
   start = word_in(@slot_of(block), 0)

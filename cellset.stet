@@ -14,7 +14,9 @@
 
 pub module
 
-import ./bitmap { Bitmap }
+part proofs/cellset
+
+import ./bitmap { Bitmap, counting_a_change }
 import ./bits { bit, bits_between, word_end, word_shift }
 import ./blocks { Blocks }
 import ./counts { Counts }
@@ -37,6 +39,7 @@ pub type CellSet {
   claim @bitmap.has_room_for(@size)
   claim every spare in @size..@bitmap.capacity() { not @bitmap.is_set(spare) }
   claim @count == @bitmap.count(@size)
+  claim @counts.size == @size and @counts.agree_with(@bitmap)
   // So the limits on a new set's memory hold for as long as it lasts.
   claim every method {
     @size == old @size
@@ -81,10 +84,15 @@ pub inline fn CellSet.set(edit self, cell: Int) {
   claim never panics
   claim never allocates
 
-  was_clear = @bitmap.set_bits(cell >> word_shift, bit(cell)) != 0
-  @count += Int(was_clear)
-  @counts.add(cell, Int(was_clear))
-  proof counting_a_change(old @bitmap, @bitmap, @size, cell)
+  proof bits.setting_a_bit(0, cell)
+  added = @bitmap.set_bits(cell >> word_shift, bit(cell))
+  proof {
+    bits.counting_one_bit(added, cell)
+    counting_a_change(old @bitmap, @bitmap, cell / 64, added, @size)
+  }
+
+  @count += Int(added != 0)
+  @counts.add(cell, Int(added != 0), proof_only(old @bitmap), proof_only(@bitmap))
 }
 
 // Clears a cell, if it isn't clear already. It panics if the cell is outside the set's range.
@@ -96,52 +104,91 @@ pub inline fn CellSet.clear(edit self, cell: Int) {
   claim never allocates
 
   prove if @is_in_bitmap(cell) { not @is_empty() }
-  was_set = @bitmap.clear_bits(cell >> word_shift, bit(cell)) != 0
-  @count -= Int(was_set)
-  @counts.add(cell, -Int(was_set))
-  proof counting_a_change(old @bitmap, @bitmap, @size, cell)
+  proof bits.setting_a_bit(0, cell)
+  removed = @bitmap.clear_bits(cell >> word_shift, bit(cell))
+  proof {
+    bits.counting_one_bit(removed, cell)
+    counting_a_change(@bitmap, old @bitmap, cell / 64, removed, @size)
+  }
+
+  @count -= Int(removed != 0)
+  @counts.add(cell, -Int(removed != 0), proof_only(old @bitmap), proof_only(@bitmap))
 }
 
 // Sets the cells from `low` up to, but not including, `high`, and returns how many were clear.
 pub fn CellSet.set_range(edit self, low: Int, high: Int) -> Int {
   require 0 <= low <= high <= @size
+  claim is_with_range(old self, self, low, high, true)
+  claim result == high - low - (old self).scan_count(low, high)
+  claim terminates
+  claim never panics
+  claim never allocates
 
   count_before = @count
   var done = low
   while done < high {
+    invariant low <= done <= high and is_with_range(old self, self, low, done, true)
+    invariant @summary_bytes() == (old self).summary_bytes()
+      and @reserved_bytes() == (old self).reserved_bytes()
+    decreases high - done
+
     end = min(word_end(done), high)
     @set_in_word(done, end)
     done = end
   }
 
+  proof counting_a_range(old self, self, low, high, true)
   @count - count_before
 }
 
 inline fn CellSet.set_in_word(edit self, low: Size, high: Size) {
+  proved require low < high <= @size and low / 64 == (high - 1) / 64
+  claim is_with_range(old self, self, low, high, true)
+  claim never panics
+
+  proof bits.masking_between(low, high - 1)
   added = @bitmap.set_bits(low >> word_shift, bits_between(low, high - 1))
+  proof counting_a_change(old @bitmap, @bitmap, low / 64, added, @size)
   @count += added.count_ones()
-  @counts.add(low, added.count_ones())
+  @counts.add(low, added.count_ones(), proof_only(old @bitmap), proof_only(@bitmap))
 }
 
 // Clears the cells from `low` up to, but not including, `high`, and returns how many were set. It
 // only visits the words that have a cell set.
 pub fn CellSet.clear_range(edit self, low: Int, high: Int) -> Int {
   require 0 <= low <= high <= @size
+  claim is_with_range(old self, self, low, high, false)
+  claim result == (old self).scan_count(low, high)
+  claim terminates
+  claim never panics
+  claim never allocates
 
   count_before = @count
   var done = low
   while @next_after(done - 1) is some(cell) and cell < high {
+    invariant low <= done <= high and is_with_range(old self, self, low, done, false)
+    invariant @summary_bytes() == (old self).summary_bytes()
+      and @reserved_bytes() == (old self).reserved_bytes()
+    decreases high - done
+
     done = min(word_end(cell), high)
     @clear_in_word(cell, done)
   }
 
+  proof counting_a_range(old self, self, low, high, false)
   count_before - @count
 }
 
 inline fn CellSet.clear_in_word(edit self, low: Size, high: Size) {
+  proved require low < high <= @size and low / 64 == (high - 1) / 64
+  claim is_with_range(old self, self, low, high, false)
+  claim never panics
+
+  proof bits.masking_between(low, high - 1)
   removed = @bitmap.clear_bits(low >> word_shift, bits_between(low, high - 1))
+  proof counting_a_change(@bitmap, old @bitmap, low / 64, removed, @size)
   @count -= removed.count_ones()
-  @counts.add(low, -removed.count_ones())
+  @counts.add(low, -removed.count_ones(), proof_only(old @bitmap), proof_only(@bitmap))
 }
 
 pub fn CellSet.is_empty(self) -> Bool {
@@ -212,17 +259,33 @@ pub fn CellSet.last(self) -> Int? {
 // Returns the set cell that has exactly `position` set cells below it. So a random position below
 // `count` picks each set cell equally often.
 pub fn CellSet.nth(self, position: Int) -> Int? {
+  claim (result is not none) == (0 <= position < @count)
+  claim if result is some(found) { @is_in_bitmap(found) and @scan_count(0, found) == position }
+  claim terminates
+  claim never panics
+  claim never allocates
+
   if not 0 <= position < @count { return none }
-  @counts.nth(@bitmap, position)
+  cell = @counts.nth(@bitmap, position)
+  proof scanning_a_range(self, 0, cell)
+  cell
 }
 
 // Returns how many cells are set from `low` up to, but not including, `high`. Those can be any
 // numbers, in either order.
 pub fn CellSet.count_range(self, low: Int, high: Int) -> Int {
+  claim result == @scan_count(low, high)
+  claim terminates
+  claim never panics
+  claim never allocates
+
+  proof if low < high { scanning_a_range(self, low, high) }
   if low < high { @count_below(high) - @count_below(low) } else { 0 }
 }
 
 fn CellSet.count_below(self, cell: Int) -> Int {
+  claim result == @bitmap.count(max(0, min(cell, @size)))
+
   if cell <= 0 { 0 } else if cell >= @size { @count } else { @counts.below(@bitmap, cell) }
 }
 
@@ -263,15 +326,38 @@ spec fn agree_elsewhere(a: CellSet, b: CellSet, cell: Int) -> Bool {
   }
 }
 
-proof fn counting_a_change(before: Bitmap, after: Bitmap, size: Int, cell: Int) {
-  require 0 <= cell < size
-  require every other in 0..size { other == cell or after.is_set(other) == before.is_set(other) }
-  claim after.count(size) - Int(after.is_set(cell)) == before.count(size) - Int(before.is_set(cell))
+// How many set cells a plain scan finds from `low` up to `high`.
+spec fn CellSet.scan_count(self, low: Int, high: Int) -> Int {
+  range_list(low, high).count(cell => @is_in_bitmap(cell))
+}
 
-  count_differs_at(
-    range_list(0, size),
-    cell,
-    other => after.is_set(other),
-    other => before.is_set(other),
-  )
+// `after` is `before` with this range set or cleared.
+spec fn is_with_range(before: CellSet, after: CellSet, low: Int, high: Int, is_set: Bool) -> Bool {
+  after.size == before.size and every cell in 0..before.size {
+    after.is_in_bitmap(cell) == if low <= cell < high { is_set } else { before.is_in_bitmap(cell) }
+  }
+}
+
+// A pick is fair: each set cell has a position, no other gives it, and they come in order.
+pub proof fn positions_give_each_cell_once(cells: CellSet, cell: Int, position: Int) {
+  spec own = cells.scan_count(0, cell)
+
+  require cells.is_in_bitmap(cell)
+
+  claim 0 <= own < cells.count
+  claim if position == own { cells.nth(position) == cell }
+  claim if cells.nth(position) is some(found) {
+    (found < cell) == (position < own) and (found > cell) == (position > own)
+  }
+
+  scanning_a_range(cells, 0, cells.size)
+  passing_a_cell(cells, cell, cells.size)
+  prove every other in 0..cells.size {
+    if cells.is_in_bitmap(other) {
+      (other < cell) == (cells.scan_count(0, other) < own)
+        and (other > cell) == (cells.scan_count(0, other) > own)
+    }
+  } by {
+    if other != cell { passing_a_cell(cells, min(cell, other), max(cell, other)) }
+  }
 }

@@ -289,7 +289,9 @@ test "changing a range leaves a set as changing its cells one at a time does" {
     expect ranged.count_range(low, high) == if is_setting { high - low - changed } else { changed }
     reported = if is_setting { ranged.set_range(low, high) } else { ranged.clear_range(low, high) }
     expect reported == changed and ranged.count == single.count
-    expect ranged.words() == single.words() and ranged.counts == single.counts
+    expect ranged.words() == single.words()
+    expect ranged.counts.regions == single.counts.regions
+    expect ranged.counts.districts == single.counts.districts
   }
 }
 

@@ -3,33 +3,77 @@
 // A region is 128 blocks of 4,096 cells, and a district is 64 regions. Only whole ones have a
 // count, since a count is only used to pass over its cells. So a small set has none.
 
-import ./bitmap { Bitmap }
+import ./bitmap { Bitmap, counts_rise }
 import ./blocks { block_shift }
 
 // With smaller regions, the smallest packed set would add more than two percent to its bitmap.
 const region_shift = 19
 const district_shift = 25
 
-pub type Counts { regions: List<u32>, districts: List<u32> }
+pub type Counts {
+  pub readonly regions: List<u32>,
+  pub readonly districts: List<u32>,
+  pub readonly size: ProofOnly<Size>,
+}
 
 pub fn Counts.new(size: Size) -> Counts {
+  claim every bitmap: Bitmap {
+    if every cell in 0..size { not bitmap.is_set(cell) } { result.agree_with(bitmap) }
+  }
+
+  claim result.size == size
+  claim result.reserved_bytes() == 4 * (size / 524_288 + size / 33_554_432)
+
   Counts {
     regions: List.filled(size >> region_shift, u32(0)),
     districts: List.filled(size >> district_shift, u32(0)),
+    size: proof_only(size),
   }
 }
 
 // Records that the word that has this cell gained `change` set cells, or lost some if it's
 // negative.
-pub inline fn Counts.add(edit self, cell: Size, change: Int) {
+pub inline fn Counts.add(
+  edit self,
+  cell: Size,
+  change: Int,
+  before: ProofOnly<Bitmap>,
+  after: ProofOnly<Bitmap>,
+) {
+  proved require @agree_with(before) and @size <= before.capacity()
+  proved require after.has_gained(before, cell / 64, change) and -64 <= change <= 64
+  claim @agree_with(after) and @size == old @size
+  claim never panics
+
+  proof {
+    counts_rise(
+      after,
+      Stretch.region.start(cell / 524_288),
+      Stretch.region.start(cell / 524_288 + 1),
+    )
+    counts_rise(
+      after,
+      Stretch.district.start(cell / 33_554_432),
+      Stretch.district.start(cell / 33_554_432 + 1),
+    )
+  }
+
   if edit @regions.get(cell >> region_shift) is some(count) { count = u32(Int(count) + change) }
   if edit @districts.get(cell >> district_shift) is some(count) { count = u32(Int(count) + change) }
 }
 
 // Returns how many of the bitmap's set cells are below this cell.
 pub fn Counts.below(self, bitmap: Bitmap, cell: Size) -> Int {
+  proved require @agree_with(bitmap) and cell < @size <= bitmap.capacity()
+  claim result == bitmap.count(cell)
+
   district = cell >> district_shift
   region = cell >> region_shift
+  proof {
+    adding_counts(@districts, bitmap, :district, 0, district)
+    adding_counts(@regions, bitmap, :region, 64 * district, region)
+  }
+
   total(@districts[..district])
     + total(@regions[first_region(district)..region])
     + bitmap.count_from(first_block(region), cell)
@@ -37,9 +81,20 @@ pub fn Counts.below(self, bitmap: Bitmap, cell: Size) -> Int {
 
 // Returns the bitmap's set cell that has `n` set cells below it. There must be one.
 pub fn Counts.nth(self, bitmap: Bitmap, n: Size) -> Int {
+  proved require @agree_with(bitmap) and @size <= bitmap.capacity() and n < bitmap.count(@size)
+  claim 0 <= result < @size and bitmap.is_set(result) and bitmap.count(result) == n
+
   (district, in_district) = pass_over(@districts, 0, n)
+  proof adding_counts(@districts, bitmap, :district, 0, district)
   (region, in_region) = pass_over(@regions, first_region(district), in_district)
-  bitmap.nth_from(first_block(region), in_region)
+  proof {
+    adding_counts(@regions, bitmap, :region, 64 * district, region)
+    counts_rise(bitmap, @size, bitmap.capacity())
+  }
+
+  cell = bitmap.nth_from(first_block(region), in_region)
+  proof if cell >= @size { counts_rise(bitmap, @size, cell) }
+  cell
 }
 
 pub fn Counts.reserved_bytes(self) -> Int { 4 * (@regions.size + @districts.size) }
@@ -51,11 +106,47 @@ fn total(counts: [u32]) -> Int { counts.sum(count => Int(count)) }
 
 // Takes whole counts from `n` while it can. Returns the index where it stopped, and what's left.
 fn pass_over(counts: [u32], start: Size, n: Size) -> (Size, Size) {
+  proved require start <= counts.size
+  claim start <= result.0 <= counts.size and result.1 == n - counts[start..result.0].sum()
+  claim result.0 == counts.size or result.1 < counts[result.0]
+
   var index = start, rest = n
   while index < counts.size and counts[index] <= rest {
+    invariant start <= index <= counts.size and rest == n - counts[start..index].sum()
+
     rest -= counts[index]
     index += 1
   }
 
   (index, rest)
+}
+
+// The claims are written in terms of these definitions, which share no code with the counts.
+
+// Each whole region and district has a count, which is what a plain scan of it would give.
+pub spec fn Counts.agree_with(self, bitmap: Bitmap) -> Bool {
+  @regions.size == @size / 524_288
+    and @districts.size == @size / 33_554_432
+    and are_exact(@regions, bitmap, :region)
+    and are_exact(@districts, bitmap, :district)
+}
+
+spec type Stretch = region | district
+
+spec fn Stretch.start(self, index: Int) -> Int {
+  if self is :region { 524_288 * index } else { 33_554_432 * index }
+}
+
+spec fn are_exact(counts: [u32], bitmap: Bitmap, stretch: Stretch) -> Bool {
+  every index, count in counts {
+    count == bitmap.count(stretch.start(index + 1)) - bitmap.count(stretch.start(index))
+  }
+}
+
+proof fn adding_counts(counts: [u32], bitmap: Bitmap, stretch: Stretch, from: Int, to: Int) {
+  require are_exact(counts, bitmap, stretch), 0 <= from <= to <= counts.size
+  claim counts[from..to].sum()
+    == bitmap.count(stretch.start(to)) - bitmap.count(stretch.start(from))
+
+  if from < to { adding_counts(counts, bitmap, stretch, from, to - 1) }
 }

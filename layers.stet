@@ -426,6 +426,10 @@ fn Layers.previous_group(self, group: Size) -> Int? {
 // Returns a group's words. The last group may have fewer than 64.
 pub inline fn Layers.words_of(self, group: Size) -> [u64] {
   require group < @size.ceil_div(4096)
+  claim result.size <= 64
+  claim every place in 0..64 {
+    (result.get(place) else 0) == @bitmap_word(64 * group + place)
+  }
 
   start = group << word_shift
   @words[start..min(start + 64, @starts[1])]

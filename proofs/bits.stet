@@ -1,0 +1,98 @@
+// The lemmas that tie the processor's count of a word's bits to a plain scan.
+
+part of bits
+
+pub spec fn count_in_word(word: u64, end: Int) -> Int {
+  range_list(0, end).count(place => has_bit(word, place))
+}
+
+// `part` gives the answers that `whole` does from `start` on.
+pub proof fn counting_onward(
+  whole: fn(Int) -> Bool,
+  part: fn(Int) -> Bool,
+  start: Int,
+  length: Int,
+) {
+  require start >= 0, length >= 0, every at in 0..length { whole(start + at) == part(at) }
+  claim range_list(0, start + length).count(whole)
+    == range_list(0, start).count(whole) + range_list(0, length).count(part)
+
+  if length > 0 { counting_onward(whole, part, start, length - 1) }
+}
+
+pub proof fn counting_a_word(word: u64) { claim word.count_ones() == count_in_word(word, 64) }
+
+pub proof fn counting_one_bit(word: u64, position: Size) {
+  require word & ~bit(position) == 0
+  claim word.count_ones() == Int(word != 0)
+}
+
+proof fn counting_below(word: u64, position: Size) {
+  claim (word & bits_below(position)).count_ones() == count_in_word(word, position % 64)
+
+  masking_downward(word, position)
+  counting_a_word(word & bits_below(position))
+  counting_a_part(word, word & bits_below(position), position % 64, 64)
+}
+
+pub proof fn counting_a_part(word: u64, part: u64, limit: Int, end: Int) {
+  require is_part(word, part, 0, limit), limit >= 0, 0 <= end <= 64
+  claim count_in_word(part, end) == count_in_word(word, min(end, limit))
+
+  if end > 0 { counting_a_part(word, part, limit, end - 1) }
+}
+
+proof fn counting_in_a_word(words: [u64], index: Int, end: Int) {
+  require 0 <= index < words.size, 0 <= end <= 64
+  claim scan_count(words, 64 * index + end)
+    == scan_count(words, 64 * index) + count_in_word(words[index], end)
+
+  word = words[index]
+  counting_onward(
+    position => has_position(words, position),
+    place => has_bit(word, place),
+    64 * index,
+    end,
+  )
+}
+
+proof fn passing_a_word(words: [u64], index: Int) {
+  require 0 <= index < words.size
+  claim scan_count(words, 64 * (index + 1))
+    == scan_count(words, 64 * index) + words[index].count_ones()
+
+  counting_in_a_word(words, index, 64)
+  counting_a_word(words[index])
+}
+
+pub proof fn counting_past_the_end(words: [u64], end: Int) {
+  require end >= 64 * words.size
+  claim scan_count(words, end) == scan_count(words, 64 * words.size)
+}
+
+// `rest` is `word` without some of its lowest bits, and isn't empty.
+spec fn is_top_of(word: u64, rest: u64) -> Bool {
+  rest != 0 and rest == word & (rest | ~(rest -% 1))
+}
+
+proof fn dropping_a_bit(word: u64, rest: u64) {
+  require is_top_of(word, rest), rest.count_ones() > 1
+  claim (rest & (rest - 1)).count_ones() == rest.count_ones() - 1
+  claim is_top_of(word, rest & (rest - 1)) by bits
+}
+
+proof fn counting_dropped_bits(word: u64, rest: u64) {
+  require is_top_of(word, rest)
+  claim has_bit(word, rest.trailing_zeros())
+  claim (word & bits_below(rest.trailing_zeros())).count_ones()
+    == word.count_ones() - rest.count_ones()
+
+  place = rest.trailing_zeros()
+  prove rest == word & ~bits_below(place) by bits
+  splitting_a_word(word, place)
+}
+
+proof fn splitting_a_word(word: u64, place: Size) {
+  claim word.count_ones()
+    == (word & bits_below(place)).count_ones() + (word & ~bits_below(place)).count_ones()
+}
