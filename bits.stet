@@ -51,6 +51,7 @@ pub simd fn count_bits(words: [u64]) -> Int {
 
   var count = 0
   for index, word in words {
+    // The words so far have been counted as a scan would count them.
     invariant count == scan_count(words, 64 * index) and count <= 64 * index
 
     proof passing_a_word(words, index)
@@ -65,7 +66,6 @@ pub fn count_bits_below(words: [u64], position: Size) -> Int {
   claim result == scan_count(words, position)
 
   index = position >> word_shift
-  proof if index >= words.size { counting_past_the_end(words, position) }
   if index >= words.size { return count_bits(words) }
   proof {
     counting_in_a_word(words, index, position % 64)

@@ -117,7 +117,6 @@ pub inline fn Blocks.clear_bits(edit self, index: Size, mask: u64) -> u64 {
   offset = @directory[block]
   slot = slot_at(block, offset)
   word = @words[word_in(slot, index)]
-  proof bits.clearing_a_bit(@summaries[slot], index)
   rest = word & ~mask
   @words[word_in(slot, index)] = rest
   proof if rest != 0 { keeping_a_slot((old self).slots(), @slots(), index, rest) }

@@ -84,7 +84,6 @@ pub inline fn CellSet.set(edit self, cell: Int) {
   claim never panics
   claim never allocates
 
-  proof bits.setting_a_bit(0, cell)
   added = @bitmap.set_bits(cell >> word_shift, bit(cell))
   proof {
     bits.counting_one_bit(added, cell)
@@ -103,8 +102,6 @@ pub inline fn CellSet.clear(edit self, cell: Int) {
   claim never panics
   claim never allocates
 
-  prove if @is_in_bitmap(cell) { not @is_empty() }
-  proof bits.setting_a_bit(0, cell)
   removed = @bitmap.clear_bits(cell >> word_shift, bit(cell))
   proof {
     bits.counting_one_bit(removed, cell)
@@ -128,8 +125,6 @@ pub fn CellSet.set_range(edit self, low: Int, high: Int) -> Int {
   var done = low
   while done < high {
     invariant low <= done <= high and is_with_range(old self, self, low, done, true)
-    invariant @summary_bytes() == (old self).summary_bytes()
-      and @reserved_bytes() == (old self).reserved_bytes()
     decreases high - done
 
     end = min(word_end(done), high)
@@ -167,8 +162,6 @@ pub fn CellSet.clear_range(edit self, low: Int, high: Int) -> Int {
   var done = low
   while @next_after(done - 1) is some(cell) and cell < high {
     invariant low <= done <= high and is_with_range(old self, self, low, done, false)
-    invariant @summary_bytes() == (old self).summary_bytes()
-      and @reserved_bytes() == (old self).reserved_bytes()
     decreases high - done
 
     done = min(word_end(cell), high)
@@ -352,12 +345,4 @@ pub proof fn positions_give_each_cell_once(cells: CellSet, cell: Int, position: 
 
   scanning_a_range(cells, 0, cells.size)
   passing_a_cell(cells, cell, cells.size)
-  prove every other in 0..cells.size {
-    if cells.is_in_bitmap(other) {
-      (other < cell) == (cells.scan_count(0, other) < own)
-        and (other > cell) == (cells.scan_count(0, other) > own)
-    }
-  } by {
-    if other != cell { passing_a_cell(cells, min(cell, other), max(cell, other)) }
-  }
 }

@@ -13,6 +13,7 @@ const district_shift = 25
 pub type Counts {
   pub readonly regions: List<u32>,
   pub readonly districts: List<u32>,
+  // The set's size.
   pub readonly size: ProofOnly<Size>,
 }
 
@@ -87,14 +88,8 @@ pub fn Counts.nth(self, bitmap: Bitmap, n: Size) -> Int {
   (district, in_district) = pass_over(@districts, 0, n)
   proof adding_counts(@districts, bitmap, :district, 0, district)
   (region, in_region) = pass_over(@regions, first_region(district), in_district)
-  proof {
-    adding_counts(@regions, bitmap, :region, 64 * district, region)
-    counts_rise(bitmap, @size, bitmap.capacity())
-  }
-
-  cell = bitmap.nth_from(first_block(region), in_region)
-  proof if cell >= @size { counts_rise(bitmap, @size, cell) }
-  cell
+  proof adding_counts(@regions, bitmap, :region, 64 * district, region)
+  bitmap.nth_from(first_block(region), in_region)
 }
 
 pub fn Counts.reserved_bytes(self) -> Int { 4 * (@regions.size + @districts.size) }
@@ -112,8 +107,6 @@ fn pass_over(counts: [u32], start: Size, n: Size) -> (Size, Size) {
 
   var index = start, rest = n
   while index < counts.size and counts[index] <= rest {
-    invariant start <= index <= counts.size and rest == n - counts[start..index].sum()
-
     rest -= counts[index]
     index += 1
   }

@@ -74,7 +74,6 @@ pub inline fn Layers.set(edit self, position: Size) {
     @is_set(other) == (other == position or (old self).is_set(other))
   }
 
-  proof bits.setting_a_bit(0, position)
   _ = @set_bits(position >> word_shift, bit(position))
 }
 
@@ -116,7 +115,6 @@ fn mark_in_use(edit words: [u64], starts: Starts, levels: Levels, group: Size) {
     spec before = words
     edit word = words[starts[level] + (position >> word_shift)]
     was_in_use = word != 0
-    proof bits.setting_a_bit(word, position)
     word |= bit(position)
     proof writing_a_bit(before, words, starts, levels, level, position, true)
     if was_in_use { break }

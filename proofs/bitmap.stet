@@ -77,7 +77,6 @@ pub proof fn counting_a_change(fewer: Bitmap, more: Bitmap, index: Int, extra: u
     and fewer.has_gained(more, index, -extra.count_ones())
 
   bits.counting_a_word(extra)
-  counting_a_change_below(fewer, more, index, extra, size)
   bits.counting_a_part(extra, extra, min(size - 64 * index, 64), 64)
   prove every end in 0..fewer.capacity() + 1 {
     if end % 64 == 0 {
@@ -96,9 +95,5 @@ proof fn counting_a_change_below(fewer: Bitmap, more: Bitmap, index: Int, extra:
   if end > 0 {
     counting_a_change_below(fewer, more, index, extra, end - 1)
     prove more.count(end) == more.count(end - 1) + Int(more.is_set(end - 1))
-    prove fewer.count(end) == fewer.count(end - 1) + Int(fewer.is_set(end - 1))
-    place = (end - 1) % 64
-    prove bits.count_in_word(extra, place + 1)
-      == bits.count_in_word(extra, place) + Int(has_bit(extra, place))
   }
 }

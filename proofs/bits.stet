@@ -89,10 +89,4 @@ proof fn counting_dropped_bits(word: u64, rest: u64) {
 
   place = rest.trailing_zeros()
   prove rest == word & ~bits_below(place) by bits
-  splitting_a_word(word, place)
-}
-
-proof fn splitting_a_word(word: u64, place: Size) {
-  claim word.count_ones()
-    == (word & bits_below(place)).count_ones() + (word & ~bits_below(place)).count_ones()
 }

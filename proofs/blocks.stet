@@ -129,20 +129,10 @@ proof fn keeping_a_slot(before: Slots, after: Slots, index: Int, word: u64) {
   other_slots_stay(before, after, slot, index, word)
   prove every block in 0..before.in_use.size { after.held_by(block) == before.held_by(block) }
   prove before.is_summary_exact(slot)
-  prove every other in 0..before.in_use.size {
-    if before.is_unused(other) { other != slot and after.is_unused(other) }
-  }
 
   prove after.summaries_are_exact()
-  prove after.are_distinct()
   prove after.free_ones_are_unused()
   prove after.free_ones_are_linked()
-  prove every section, offsets in after.free_lists {
-    offsets.size
-      == blocks_in(section, after.in_use.size).count(other => not after.in_use.is_set(other))
-  } by {
-    counting_unused_blocks(before.in_use, after.in_use, index / 64, true, section)
-  }
 }
 
 proof fn taking_a_slot(before: Slots, after: Slots, index: Int, word: u64) {

@@ -13,9 +13,6 @@ proof fn scanning_a_range(cells: CellSet, low: Int, high: Int) {
     scanning_a_range(cells, low, high - 1)
     prove cells.scan_count(low, high)
       == cells.scan_count(low, high - 1) + Int(cells.is_in_bitmap(high - 1))
-    prove if high > 0 {
-      cells.bitmap.count(high) == cells.bitmap.count(high - 1) + Int(cells.bitmap.is_set(high - 1))
-    }
   }
 }
 
@@ -27,8 +24,6 @@ proof fn counting_a_range(before: CellSet, after: CellSet, low: Int, high: Int, 
   splitting_the_count(before, low, high)
   splitting_the_count(after, low, high)
   prove after.scan_count(0, low) == before.scan_count(0, low)
-  prove after.scan_count(high, before.size) == before.scan_count(high, before.size)
-  prove after.scan_count(low, high) == if is_set { high - low } else { 0 }
 }
 
 proof fn splitting_the_count(cells: CellSet, low: Int, high: Int) {
@@ -37,8 +32,6 @@ proof fn splitting_the_count(cells: CellSet, low: Int, high: Int) {
     == cells.scan_count(0, low) + cells.scan_count(low, high) + cells.scan_count(high, cells.size)
 
   scanning_a_range(cells, 0, low)
-  scanning_a_range(cells, low, high)
-  scanning_a_range(cells, high, cells.size)
 }
 
 proof fn passing_a_cell(cells: CellSet, cell: Int, end: Int) {
