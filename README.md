@@ -3,6 +3,8 @@ A set of integers that finds the next or previous member among a billion positio
 
 It keeps one bit for each cell, a summary bit above each 64-bit word that says whether anything in it is set, and further summaries up to a single word. A search climbs until a summary shows something on its side, and then descends to it.
 
+It can also pick a set cell by its position, and count the set cells in a range. For those it keeps a count for each region of 2^19 cells, and for each 64 regions. So a pick scans the blocks of just one region, and a count those of two.
+
 A set of more than 2^25 cells also packs its bitmap. It reserves room for every cell when it's made, but only a block of 4,096 cells that has one set takes a place there, and those blocks lie side by side. So a sparse set fits in the cache, and the system never has to supply most of its memory.
 
 ## Using it
@@ -29,6 +31,33 @@ fn main() {
 
 A walk is just a series of searches, so you can change any cell along the way. It meets the cells that are set ahead of it, and leaves those behind it for the next walk.
 
+To choose fairly among the set cells, ask for the one at a random position. A strip's cells have the positions that come after those of the cells below it.
+
+```stet
+import local/cellset { CellSet }
+import random
+
+fn main() {
+  var rng = random.new(1), unstable = CellSet(1_000_000_000)
+  for row in 16_000..16_050 { _ = unstable.set_range(row * 32_000, row * 32_000 + 80) }
+
+  // A fair pick from the whole set.
+  if unstable.count > 0 and unstable.nth(rng.below(unstable.count)) is some(cell) {
+    Console.print("{cell}")
+  }
+
+  // A fair pick from one strip, which is rows 16,010 to 16,019.
+  (low, high) = (16_010 * 32_000, 16_020 * 32_000)
+  below = unstable.count_range(0, low)
+  inside = unstable.count_range(low, high)
+  if inside > 0 and unstable.nth(below + rng.below(inside)) is some(cell) {
+    Console.print("{cell}")
+  }
+}
+```
+
+A range runs from `low` up to, but not including, `high`.
+
 | Call | What it does |
 |-|-|
 | `CellSet(size)` | Makes a set of the cells 0 to `size - 1`, all clear. Panics if `size` is negative or above 2^56. |
@@ -36,9 +65,12 @@ A walk is just a series of searches, so you can change any cell along the way. I
 | `has(cell)` | Says whether a cell is set. A number that's out of range isn't. |
 | `next_after(cell)`, `previous_before(cell)` | Returns the nearest set cell strictly above or below any Int, or none. To include `cell` itself, ask for `next_after(cell - 1)`. |
 | `first()`, `last()` | Returns the lowest or highest set cell, or none. |
+| `nth(position)` | Returns the set cell that has exactly `position` set cells below it, or none. It takes any Int. |
+| `count_range(low, high)` | Says how many cells in a range are set. It takes any Ints, and returns 0 unless `low` is below `high`. |
+| `set_range(low, high)`, `clear_range(low, high)` | Sets or clears a range, and returns how many cells it changed. Unless 0 ≤ `low` ≤ `high` ≤ `size`, it panics before changing anything. |
 | `size`, `count`, `is_empty()` | How many cells there are, how many are set, and whether none is. |
 | `bitmap_bytes()`, `summary_bytes()` | The memory of the plain bitmap, and what the summaries add. |
-| `reserved_bytes()` | All that the set reserves on the heap, including a packed set's directory of blocks. The CellSet value itself takes about 240 bytes more. |
+| `reserved_bytes()` | All that the set reserves on the heap, including its counts and a packed set's directory of blocks. The CellSet value itself takes about 310 bytes more. |
 
 ## The demo
 demo/main.stet drops a thousand grains of sand on a table of a billion cells, topples the unstable cells as it walks them, and draws the pile.
@@ -53,10 +85,22 @@ Both use a billion cells, about 4,000 of which are set at a time. The times are 
 
 | Program | Time | Peak memory |
 |-|-|-|
-| avalanche: 200 million operations, half in walks and half mixed | 2.7 to 4.7 s, about a third of it spent choosing cells | 2 MB |
-| billion: ten million mixed operations | About 0.4 s | |
+| avalanche: 200 million operations, half in walks and half mixed | 4.2 to 6.2 s, about a third of it spent choosing cells | 2 MB |
+| billion: ten million mixed operations | 0.45 to 0.65 s | |
 
-The bitmap of a billion cells reserves 125 MB. The summaries add 1.59%, and the directory 0.39%. Together they add under two percent to any set of more than 28,800 cells, and at most 72 bytes to a smaller one.
+Those times are 5 to 15% longer than they'd be without the counts. `sh test/optimized.sh` times the calls on positions and ranges, also on a billion cells:
+
+| Load | Time | Limit |
+|-|-|-|
+| A million rounds of picking, clearing and setting, with 4,000 set, scattered or in one patch | 0.3 to 0.8 s | 2 s |
+| 100,000 picks, with every cell set and a change before each | About 0.7 s | 5 s |
+| 100,000 counts, likewise | About 1.2 s | 5 s |
+| Setting every cell, or clearing them all | 0.2 to 0.4 s | 1 s |
+| Clearing the whole range, with 4,000 scattered cells set | Under 0.4 ms | 5 ms |
+
+A pick or a count also adds up one number for each 2^25 cells below its place, so it takes longer in a far larger set. `set_range` visits each word of its range, and `clear_range` only those that have a cell set.
+
+The bitmap of a billion cells reserves 125 MB. The summaries add 1.59%, the directory 0.39%, and the counts 0.006%. Together they add under two percent to any set of more than 28,800 cells, and at most 72 bytes to a smaller one.
 
 A packed set is divided into sections of 2^28 cells, so a billion cells make four. On a system that supplies pages as they're written, as Linux does, it uses its directory, and about half a kilobyte for each block that a section has needed at one time. It doesn't give that back when cells are cleared, or lend it to another section. So 4,000 cells among a billion take about 3 MB if they stay scattered, and up to 9 MB if they slide down the table together.
 
@@ -72,19 +116,22 @@ Packing suits sparse sets. With millions of cells set, a call typically takes ab
 - A summary bit is set exactly when the word beneath it is nonzero, at every level.
 - Setting or clearing a cell leaves it that way, and changes no other. `has` says whether a cell is set, `count` how many are, and `is_empty` whether none is.
 - `next_after`, `previous_before`, `first` and `last` give what a plain scan of the set would at that moment, and never a cell outside it. That includes both ends, an empty set, sizes that aren't multiples of 64, and a walk that changes cells.
+- `nth` and `count_range` give what a plain scan of the set would at that moment, for any integers. Positions 0 to `count - 1` give every set cell exactly once, in order, and any other position gives none.
+- `set_range` and `clear_range` leave every cell of the range that way, change no other, and return how many they changed. The answers above depend only on which cells are set, so they're the same as if those cells had been changed one at a time.
 - In a packed set, no two blocks share a place. A place on a free list is empty and is held by no block, and there's a free place for every block that has none.
-- `has`, `set`, `clear` and the four searches never allocate, loop forever or panic, except that `set` and `clear` panic on a cell that's out of range.
+- `has`, `set`, `clear`, the four searches, `nth` and the three calls on ranges never allocate, loop forever or panic, except that setting or clearing panics on a cell or a range that the table above rules out.
 - The limits of two percent and 72 bytes hold for what `summary_bytes()` and `reserved_bytes()` report, and those figures never change.
 
 **Partly proved:** that a search is a short climb and descent. It's proved to call `Layers.word`, which reads one word of a summary, at most 18 times. That claim wouldn't see a scan that read the words in another way. So test/distance.stet checks that each of the four searches, from end to end, takes at most eight times as long as a short one, on the largest set that isn't packed and on a billion cells.
 
 **Only tested:**
 - Ten million mixed operations take under ten seconds (test/billion.stet). The times and the peak in the table were measured by hand.
+- Picks, counts and ranges keep to the limits in the second table (test/timed/, which test/optimized.sh runs). The five milliseconds are checked as an average of 100 runs. What the counts add to the first table's times was only measured by hand.
 - `reserved_bytes()` is just what making the set takes from the heap.
-- A sparse set's peak memory stays small while its cells move all over the table, scattered or together (test/memory.stet, on Linux). test/optimized.sh runs that and test/distance.stet on an optimized build too.
+- A sparse set's peak memory stays small while its cells move all over the table, scattered or together, and when they're picked, counted or all cleared (test/memory.stet, on Linux). test/optimized.sh runs that and test/distance.stet on an optimized build too.
 - A block takes the place that was freed last in its section, and a fresh one only if there's none.
-- The demo settles as a scan of every cell would.
+- The demo settles as a scan of every cell would, and into the same pile if its cells are picked at random.
 
-The claims are in cellset.stet, layers.stet and blocks.stet, and most of their lemmas are in proofs/. As a check on the claims, the tests compare the set with plain versions, packed and not, on generated steps and at the sizes where another level is needed. test/billion.stet checks its answers against a sorted list, and test/avalanche.stet against a hash of those that the package gave before it was tuned.
+The claims are in cellset.stet and the modules beside it, and most of their lemmas are in proofs/. As a check on the claims, the tests compare the set with plain versions, packed and not, on generated steps and at the sizes where another level is needed. test/billion.stet checks its answers against a sorted list, and test/avalanche.stet against a hash of those that the package gave before it was tuned.
 
-**Checked at run time:** that a new set's size, and a cell to set or clear, are in range.
+**Checked at run time:** that a new set's size, and a cell or a range to set or clear, are in range. That comes before any change.
