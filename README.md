@@ -125,7 +125,7 @@ Packing suits sparse sets. With millions of cells set, a call typically takes ab
 **Partly proved:** that a search is a short climb and descent. It's proved to call `Layers.word`, which reads one word of a summary, at most 18 times. That claim wouldn't see a scan that read the words in another way. So test/distance.stet checks that each of the four searches, from end to end, takes at most eight times as long as a short one, on the largest set that isn't packed and on a billion cells.
 
 **Only tested:**
-- Ten million mixed operations take under ten seconds (test/billion.stet). The times and the peak in the table were measured by hand.
+- Ten million mixed operations take under ten seconds (test/billion.stet). The times and the peak in the tables were measured by hand.
 - Picks, counts and ranges keep to the limits in the second table (test/timed/, which test/optimized.sh runs). The five milliseconds are checked as an average of 100 runs. What the counts add to the first table's times was only measured by hand.
 - `reserved_bytes()` is just what making the set takes from the heap.
 - A sparse set's peak memory stays small while its cells move all over the table, scattered or together, and when they're picked, counted or all cleared (test/memory.stet, on Linux). test/optimized.sh runs that and test/distance.stet on an optimized build too.
