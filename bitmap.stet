@@ -15,6 +15,16 @@ pub fn Bitmap.capacity(self) -> Int {
   }
 }
 
+pub inline fn Bitmap.read_word(self, index: Size) -> u64 {
+  proved require 64 * index < @capacity()
+  claim every place in 0..64 { has_bit(result, place) == @is_set(64 * index + place) }
+
+  match self {
+    :flat(layers) => layers.read_word(index)
+    :packed(blocks) => blocks.read_word(index)
+  }
+}
+
 // Sets these bits of one word, and returns those that were clear.
 pub inline fn Bitmap.set_bits(edit self, index: Size, mask: u64) -> u64 {
   proved require 64 * index < @capacity() and mask != 0 and bits.are_below(index, mask, @capacity())

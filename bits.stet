@@ -27,6 +27,13 @@ pub fn bits_between(first: Size, last: Size) -> u64 { ~(bits_below(first) | bits
 // The first position of the next word.
 pub fn word_end(position: Size) -> Int { (position | place_mask) + 1 }
 
+// A pattern is the 64 bits from any position on. This takes one from the word that has `start` and
+// the word after it. It shifts twice, since one shift can't be by 64.
+pub fn pattern_from(start: Int, first: u64, second: u64) -> u64 {
+  place = start & place_mask
+  (first >> place) | ((second <<% 1) <<% (place_mask - place))
+}
+
 // Returns the position of the lowest bit of `word`, which is at `index` in its level. An empty word
 // here would mean that a summary was wrong.
 pub fn lowest_position(index: Size, word: u64) -> Int {

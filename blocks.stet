@@ -74,6 +74,14 @@ pub inline fn Blocks.has(self, cell: Size) -> Bool {
   @in_use.has(block) and @words[word_in(@slot_of(block), cell >> word_shift)] & bit(cell) != 0
 }
 
+pub inline fn Blocks.read_word(self, index: Size) -> u64 {
+  require index < @words.size
+  claim result == @bitmap_word(index)
+
+  block = index >> word_shift
+  if @in_use.has(block) { @words[word_in(@slot_of(block), index)] } else { 0 }
+}
+
 // Sets these bits of one word of the bitmap, and returns those that were clear.
 pub inline fn Blocks.set_bits(edit self, index: Size, mask: u64) -> u64 {
   require index < @words.size

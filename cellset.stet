@@ -17,7 +17,7 @@ pub module
 part proofs/cellset
 
 import ./bitmap { Bitmap, counting_a_change }
-import ./bits { bit, bits_between, word_end, word_shift }
+import ./bits { bit, bits_between, pattern_from, word_end, word_shift }
 import ./blocks { Blocks }
 import ./counts { Counts }
 import ./layers { Layers }
@@ -182,6 +182,25 @@ inline fn CellSet.clear_in_word(edit self, low: Size, high: Size) {
   proof counting_a_change(@bitmap, old @bitmap, low / 64, removed, @size)
   @count -= removed.count_ones()
   @counts.add(low, -removed.count_ones(), proof_only(old @bitmap), proof_only(@bitmap))
+}
+
+// Returns 64 cells at once. Bit i, from 0 at the lowest, says whether cell `start` + i is set.
+// `start` can be any number.
+pub inline fn CellSet.read_pattern(self, start: Int) -> u64 {
+  claim every place in 0..64 { has_bit(result, place) == @is_in_bitmap(start + place) }
+  claim terminates
+  claim never panics
+  claim never allocates
+
+  index = start >> word_shift
+  pattern_from(start, @read_word(index), @read_word(index + 1))
+}
+
+// A word outside the bitmap has no cell set.
+inline fn CellSet.read_word(self, index: Int) -> u64 {
+  claim every place in 0..64 { has_bit(result, place) == @is_in_bitmap(64 * index + place) }
+
+  if 0 <= index < @size.ceil_div(64) { @bitmap.read_word(index) } else { 0 }
 }
 
 pub fn CellSet.is_empty(self) -> Bool {

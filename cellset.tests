@@ -299,6 +299,49 @@ fn rough_edge(edit rng: random.Rng, cell: Int) -> Int {
   cell - cell % [1, 1, 1, 1, 64, 4096][rng.below(6)]
 }
 
+test "a pattern's lowest bit is the cell that it starts from, which can be any number" {
+  cells = set_of(200, [0, 63, 64, 129])
+  expect cells.read_pattern(0) == 0x8000_0000_0000_0001
+  expect cells.read_pattern(1) == 0xc000_0000_0000_0000
+  expect cells.read_pattern(63) == 3 and cells.read_pattern(65) == 0
+  expect cells.read_pattern(66) == 0x8000_0000_0000_0000 and cells.read_pattern(-1) == 2
+  for start in [-64, Int.min_value(), Int.max_value()] { expect cells.read_pattern(start) == 0 }
+  for start in [-1, 0] { expect any_empty_set(0).read_pattern(start) == 0 }
+}
+
+// In a flat set, the word after the bitmap's last is a summary, which a read mustn't take for
+// cells.
+test "a read from every start agrees with testing its cells" {
+  size = each(1, 63, 64, 65, 128, 200, 4096, 4097)
+  gap = each(1, 3)
+  var rng = random.new(u64(size)), cells = any_empty_set(size)
+  for cell in 0..size {
+    if rng.below(gap) == 0 { cells.set(cell) }
+  }
+
+  for start in -130..size + 130 {
+    expect cells.read_pattern(start) == pattern_of(start, cell => cells.has(cell))
+  }
+}
+
+test "a read sees nothing of the block that took over a slot" {
+  var cells = packed_set(3 * 4096)
+  cells.set(4096)
+  cells.clear(4096)
+  cells.set(8192)
+  expect cells.read_pattern(4096) == 0 and cells.read_pattern(4090) == 0
+  expect cells.read_pattern(8190) == 4
+}
+
+fn pattern_of(start: Int, is_set: fn(Int) -> Bool) -> u64 {
+  var pattern = u64(0)
+  for place in 0..64 {
+    if is_set(start + place) { pattern += u64(2).pow(place) }
+  }
+
+  pattern
+}
+
 test "the bitmap and its summaries are whole words" {
   (size, bytes) = each((0, (0, 0)), (1, (8, 8)), (65, (16, 8)), (4096, (512, 8)), (4097, (520, 24)))
   cells = CellSet(size)
@@ -402,6 +445,8 @@ fn Model.clear_range(edit self, low: Int, high: Int) -> Int {
   changed
 }
 
+fn Model.read_pattern(self, start: Int) -> u64 { pattern_of(start, cell => @members.has(cell)) }
+
 // Builds every level from scratch.
 fn Model.words(self, min_levels: Int) -> List<u64> {
   var level = List.filled((@size + 63) / 64, u64(0))
@@ -476,6 +521,7 @@ fn follow(take empty: CellSet, steps: [Step]) {
     expect cells.last() == model.members.keys().max()
     for near in cell - 1..=cell + 1 {
       expect cells.has(near) == model.members.has(near)
+      expect cells.read_pattern(near - 32) == model.read_pattern(near - 32)
       expect cells.next_after(near) == model.next_after(near)
       expect cells.previous_before(near) == model.previous_before(near)
       expect cells.count_range(size / 3, near) == model.count_range(size / 3, near)

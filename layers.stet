@@ -68,6 +68,13 @@ pub inline fn Layers.has(self, position: Size) -> Bool {
   @words[position >> word_shift] & bit(position) != 0
 }
 
+pub inline fn Layers.read_word(self, index: Size) -> u64 {
+  require index < @size.ceil_div(64)
+  claim result == @bitmap_word(index)
+
+  @words[index]
+}
+
 pub inline fn Layers.set(edit self, position: Size) {
   require position < @size
   claim every other in 0..@size {
