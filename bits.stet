@@ -34,6 +34,12 @@ pub fn pattern_from(start: Int, first: u64, second: u64) -> u64 {
   (first >> place) | ((second <<% 1) <<% (place_mask - place))
 }
 
+// Returns a pattern's bits at their places in those two words.
+pub fn split_pattern(start: Size, pattern: u64) -> (u64, u64) {
+  place = start & place_mask
+  (pattern <<% place, (pattern >> 1) >> (place_mask - place))
+}
+
 // Returns the position of the lowest bit of `word`, which is at `index` in its level. An empty word
 // here would mean that a summary was wrong.
 pub fn lowest_position(index: Size, word: u64) -> Int {

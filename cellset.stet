@@ -17,7 +17,7 @@ pub module
 part proofs/cellset
 
 import ./bitmap { Bitmap, counting_a_change }
-import ./bits { bit, bits_between, pattern_from, word_end, word_shift }
+import ./bits { bit, bits_between, pattern_from, split_pattern, word_end, word_shift }
 import ./blocks { Blocks }
 import ./counts { Counts }
 import ./layers { Layers }
@@ -128,7 +128,8 @@ pub fn CellSet.set_range(edit self, low: Int, high: Int) -> Int {
     decreases high - done
 
     end = min(word_end(done), high)
-    @set_in_word(done, end)
+    proof bits.masking_between(done, end - 1)
+    @set_in_word(done >> word_shift, bits_between(done, end - 1))
     done = end
   }
 
@@ -136,16 +137,15 @@ pub fn CellSet.set_range(edit self, low: Int, high: Int) -> Int {
   @count - count_before
 }
 
-inline fn CellSet.set_in_word(edit self, low: Size, high: Size) {
-  proved require low < high <= @size and low / 64 == (high - 1) / 64
-  claim is_with_range(old self, self, low, high, true)
+inline fn CellSet.set_in_word(edit self, index: Size, mask: u64) {
+  proved require mask != 0 and bits.are_below(index, mask, @size)
+  claim is_with_ones(old self, self, 64 * index, mask, true)
   claim never panics
 
-  proof bits.masking_between(low, high - 1)
-  added = @bitmap.set_bits(low >> word_shift, bits_between(low, high - 1))
-  proof counting_a_change(old @bitmap, @bitmap, low / 64, added, @size)
+  added = @bitmap.set_bits(index, mask)
+  proof counting_a_change(old @bitmap, @bitmap, index, added, @size)
   @count += added.count_ones()
-  @counts.add(low, added.count_ones(), proof_only(old @bitmap), proof_only(@bitmap))
+  @counts.add(index << word_shift, added.count_ones(), proof_only(old @bitmap), proof_only(@bitmap))
 }
 
 // Clears the cells from `low` up to, but not including, `high`, and returns how many were set. It
@@ -165,23 +165,28 @@ pub fn CellSet.clear_range(edit self, low: Int, high: Int) -> Int {
     decreases high - done
 
     done = min(word_end(cell), high)
-    @clear_in_word(cell, done)
+    proof bits.masking_between(cell, done - 1)
+    @clear_in_word(cell >> word_shift, bits_between(cell, done - 1))
   }
 
   proof counting_a_range(old self, self, low, high, false)
   count_before - @count
 }
 
-inline fn CellSet.clear_in_word(edit self, low: Size, high: Size) {
-  proved require low < high <= @size and low / 64 == (high - 1) / 64
-  claim is_with_range(old self, self, low, high, false)
+inline fn CellSet.clear_in_word(edit self, index: Size, mask: u64) {
+  proved require mask != 0 and bits.are_below(index, mask, @size)
+  claim is_with_ones(old self, self, 64 * index, mask, false)
   claim never panics
 
-  proof bits.masking_between(low, high - 1)
-  removed = @bitmap.clear_bits(low >> word_shift, bits_between(low, high - 1))
-  proof counting_a_change(@bitmap, old @bitmap, low / 64, removed, @size)
+  removed = @bitmap.clear_bits(index, mask)
+  proof counting_a_change(@bitmap, old @bitmap, index, removed, @size)
   @count -= removed.count_ones()
-  @counts.add(low, -removed.count_ones(), proof_only(old @bitmap), proof_only(@bitmap))
+  @counts.add(
+    index << word_shift,
+    -removed.count_ones(),
+    proof_only(old @bitmap),
+    proof_only(@bitmap),
+  )
 }
 
 // Returns 64 cells at once. Bit i, from 0 at the lowest, says whether cell `start` + i is set.
@@ -201,6 +206,53 @@ inline fn CellSet.read_word(self, index: Int) -> u64 {
   claim every place in 0..64 { has_bit(result, place) == @is_in_bitmap(64 * index + place) }
 
   if 0 <= index < @size.ceil_div(64) { @bitmap.read_word(index) } else { 0 }
+}
+
+// Sets each of the 64 cells from `start` whose bit is 1, clears the others, and returns how many it
+// changed. The pattern may overhang the set's end, but only with 0s, since a 1 there would be lost.
+pub fn CellSet.write_pattern(edit self, start: Int, pattern: u64) -> Int {
+  require 0 <= start < @size
+  require @size - start >= 64 or pattern >> (@size - start) == 0
+  claim is_with_pattern(old self, self, start, pattern)
+  claim @read_pattern(start) == pattern
+  claim result == range_list(0, 64).count(place => {
+    @is_in_bitmap(start + place) != (old self).is_in_bitmap(start + place)
+  })
+
+  claim terminates
+  claim never panics
+  claim never allocates
+
+  before = @read_pattern(start)
+
+  // Clearing comes first, so that a block that empties can give its slot to the next.
+  @clear_ones(start, before & ~pattern)
+  @set_ones(start, pattern & ~before)
+  (before ^ pattern).count_ones()
+}
+
+// Sets the cells whose bits are 1 in a pattern.
+inline fn CellSet.set_ones(edit self, start: Size, ones: u64) {
+  proved require @has_cells_for(start, ones)
+  claim is_with_ones(old self, self, start, ones, true)
+  claim never panics
+
+  index = start >> word_shift
+  (first, second) = split_pattern(start, ones)
+  if first != 0 { @set_in_word(index, first) }
+  if second != 0 { @set_in_word(index + 1, second) }
+}
+
+// Clears the cells whose bits are 1 in a pattern.
+inline fn CellSet.clear_ones(edit self, start: Size, ones: u64) {
+  proved require @has_cells_for(start, ones)
+  claim is_with_ones(old self, self, start, ones, false)
+  claim never panics
+
+  index = start >> word_shift
+  (first, second) = split_pattern(start, ones)
+  if first != 0 { @clear_in_word(index, first) }
+  if second != 0 { @clear_in_word(index + 1, second) }
 }
 
 pub fn CellSet.is_empty(self) -> Bool {
@@ -347,6 +399,32 @@ spec fn CellSet.scan_count(self, low: Int, high: Int) -> Int {
 spec fn is_with_range(before: CellSet, after: CellSet, low: Int, high: Int, is_set: Bool) -> Bool {
   after.size == before.size and every cell in 0..before.size {
     after.is_in_bitmap(cell) == if low <= cell < high { is_set } else { before.is_in_bitmap(cell) }
+  }
+}
+
+// `after` is `before` with the 64 cells from `start` as the pattern has them.
+spec fn is_with_pattern(before: CellSet, after: CellSet, start: Int, pattern: u64) -> Bool {
+  after.size == before.size and every cell in 0..before.size {
+    after.is_in_bitmap(cell)
+      == if start <= cell < start + 64 {
+        has_bit(pattern, cell - start)
+      } else {
+        before.is_in_bitmap(cell)
+      }
+  }
+}
+
+// `after` is `before` with the cells whose bits are 1 in this pattern set or cleared.
+spec fn is_with_ones(before: CellSet, after: CellSet, start: Int, ones: u64, is_set: Bool) -> Bool {
+  after.size == before.size and every cell in 0..before.size {
+    after.is_in_bitmap(cell)
+      == if has_bit(ones, cell - start) { is_set } else { before.is_in_bitmap(cell) }
+  }
+}
+
+spec fn CellSet.has_cells_for(self, start: Int, ones: u64) -> Bool {
+  every place in 0..64 {
+    if has_bit(ones, place) { start + place < @size }
   }
 }
 

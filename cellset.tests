@@ -333,6 +333,113 @@ test "a read sees nothing of the block that took over a slot" {
   expect cells.read_pattern(8190) == 4
 }
 
+const all_ones: u64 = 0xffff_ffff_ffff_ffff
+
+test "writing a pattern sets and clears its cells, and returns how many it changed" {
+  var cells = set_of(200, [0, 63, 64, 129])
+  expect cells.write_pattern(62, 5) == 2
+  expect cells.write_pattern(62, 5) == 0
+  expect List.filled_by(200, cell => cell).filter(cell => cells.has(cell)) == [0, 62, 64, 129]
+  expect cells.count == 4 and cells.nth(1) == 62 and cells.read_pattern(62) == 5
+}
+
+test "a pattern's 0s clear cells of a full set" {
+  var cells = any_empty_set(1000)
+  _ = cells.set_range(0, 1000)
+  expect cells.write_pattern(100, 0xaaaa_aaaa_aaaa_aaaa) == 32
+  expect cells.count == 968 and cells.next_after(99) == 101
+  expect cells.read_pattern(101) == 0xd555_5555_5555_5555
+}
+
+test "a pattern can't be written from outside the set" {
+  (size, start) =
+    each((200, -1), (200, 200), (0, 0), (200, Int.min_value()), (200, Int.max_value()))
+  expect_refusal(size, start, 0)
+}
+
+test "a pattern can overhang the set's end with 0s" {
+  size = each(1, 63, 64, 65, 200, 4096, 4097)
+  var cells = any_empty_set(size)
+  for inside in 1..=min(size, 64) {
+    (start, ones) = (size - inside, all_ones >> (64 - inside))
+    expect cells.write_pattern(start, ones) == inside and cells.read_pattern(start) == ones
+    expect cells.count == inside and cells.last() == size - 1
+    expect cells.write_pattern(start, 0) == inside and cells.words().all(word => word == 0)
+  }
+}
+
+// It couldn't be read back. Cells 200 to 255 have bits in the bitmap's last word, and 256 hasn't.
+test "a pattern with a 1 past the set's end can't be written" {
+  (start, place) = each((137, 63), (192, 8), (199, 1), (199, 57), (199, 63))
+  expect_refusal(200, start, 1 | bit(place))
+}
+
+fn expect_refusal(size: Size, start: Int, pattern: u64) {
+  sim.allow_panics(1)
+  is_packed = each(false, true)
+  expect tasks.isolated(() => {
+    var cells = if is_packed { packed_set(size) } else { CellSet(size) }
+    cells.write_pattern(start, pattern)
+  }) fails tasks.StopReport { .. }
+}
+
+test "a pattern can cross from one section to the next" {
+  var cells = CellSet(1_000_000_000)
+  for cell in [7, 999_999_999] { cells.set(cell) }
+  expect cells.write_pattern(268_435_424, all_ones) == 64
+  expect cells.count_range(0, 268_435_456) == 33 and cells.nth(33) == 268_435_456
+  expect cells.read_pattern(268_435_456) == 0xffff_ffff
+  expect cells.write_pattern(268_435_424, 0) == 64
+  expect cells.count == 2 and cells.next_after(7) == 999_999_999
+}
+
+test "a walk meets a pattern's cells that are set ahead of it, and not those that are cleared" {
+  var cells = set_of(10_000, [10, 20, 9000]), met = List<Int>(), at = cells.first()
+  while at is some(cell) {
+    met.push(cell)
+    if cell == 10 { expect cells.write_pattern(5, 0x8000_0000_0000_0001) == 4 }
+    at = cells.next_after(cell)
+  }
+
+  expect met == [10, 68, 9000] and cells.first() == 5
+}
+
+test "a pattern that moves a block's only cell to its neighbor takes no second slot" {
+  (from, to) = each((0, 1), (1, 0))
+  var cells = packed_set(2 * 4096)
+  cells.set(4095 + from)
+  expect cells.write_pattern(4095, bit(to)) == 2
+  expect cells.bitmap is :packed(blocks) and blocks.directory == [0, 0]
+}
+
+// The patterns overlap each other around the edge of a word, a block, a region or a district. Many
+// are sparse or empty, so the words on each side keep filling and emptying.
+test "writing a pattern leaves a set as changing its cells one at a time does" {
+  edge = each(128, 4096, region_cells, district_cells)
+  size = edge + 100
+  var rng = random.new(u64(edge)), whole = any_empty_set(size)
+  var single = copy whole
+  for _ in 0..500 {
+    start = rng.between(edge - 128, size - 1)
+    chance = [0.0, 0.0, 0.02, 0.5, 1.0][rng.below(5)]
+    pattern = pattern_of(start, cell => cell < size and rng.chance(chance))
+    var changed = 0
+    for cell in start..min(start + 64, size) {
+      is_setting = pattern & bit(cell - start) != 0
+      changed += Int(single.has(cell) != is_setting)
+      if is_setting { single.set(cell) } else { single.clear(cell) }
+    }
+
+    expect whole.write_pattern(start, pattern) == changed and whole.read_pattern(start) == pattern
+    expect whole.count == single.count
+    expect whole.first() == single.first() and whole.last() == single.last()
+    expect whole.counts.regions == single.counts.regions
+    expect whole.counts.districts == single.counts.districts
+  }
+
+  expect whole.words() == single.words()
+}
+
 fn pattern_of(start: Int, is_set: fn(Int) -> Bool) -> u64 {
   var pattern = u64(0)
   for place in 0..64 {
@@ -447,6 +554,17 @@ fn Model.clear_range(edit self, low: Int, high: Int) -> Int {
 
 fn Model.read_pattern(self, start: Int) -> u64 { pattern_of(start, cell => @members.has(cell)) }
 
+fn Model.write_pattern(edit self, start: Int, pattern: u64) -> Int {
+  var changed = 0
+  for cell in start..start + 64 {
+    is_setting = pattern / u64(2).pow(cell - start) % 2 == 1
+    changed += Int(@members.has(cell) != is_setting)
+    if is_setting { @members.add(cell) } else { _ = @members.swap_remove(cell) }
+  }
+
+  changed
+}
+
 // Builds every level from scratch.
 fn Model.words(self, min_levels: Int) -> List<u64> {
   var level = List.filled((@size + 63) / 64, u64(0))
@@ -482,7 +600,13 @@ fn Pick.cell(self, size: Size) -> Int {
   if @is_from_end { size - 1 - number % size } else { number % size }
 }
 
-type Step = set(Pick) | clear(Pick) | clear_member(u8) | set_run(Pick, u8) | clear_range(Pick, Pick)
+type Step =
+  | set(Pick)
+  | clear(Pick)
+  | clear_member(u8)
+  | set_run(Pick, u8)
+  | clear_range(Pick, Pick)
+  | write_pattern(Pick, u64)
 
 // Takes the steps in a set and in the model, and compares the two after each.
 fn follow(take empty: CellSet, steps: [Step]) {
@@ -491,6 +615,7 @@ fn follow(take empty: CellSet, steps: [Step]) {
   for step in steps {
     cell = match step {
       :set(pick) | :clear(pick) | :set_run(pick, _) | :clear_range(pick, _) => pick.cell(size)
+      :write_pattern(pick, _) => pick.cell(size)
       :clear_member(n) => {
         if model.members.is_empty() { continue }
         model.members.keys()[Int(n) % model.members.size]
@@ -513,6 +638,11 @@ fn follow(take empty: CellSet, steps: [Step]) {
       :clear_range(_, other) => {
         (low, high) = (min(cell, other.cell(size)), max(cell, other.cell(size)) + 1)
         expect cells.clear_range(low, high) == model.clear_range(low, high)
+      }
+      :write_pattern(_, drawn) => {
+        // A 1 past the end is refused, which has a test of its own.
+        pattern = drawn & pattern_of(cell, other => other < size)
+        expect cells.write_pattern(cell, pattern) == model.write_pattern(cell, pattern)
       }
     }
 
@@ -562,7 +692,8 @@ test "a packed set agrees with the model" {
 fn follow_at_random(take empty: CellSet) {
   var rng = random.new(u64(empty.size))
   steps = List.filled_by(600, _ => random_step(edit rng))
-  follow(empty, steps + List.filled_by(100, _ => random_range_step(edit rng)))
+  range_steps = List.filled_by(100, _ => random_range_step(edit rng))
+  follow(empty, steps + range_steps + List.filled_by(50, _ => random_pattern_step(edit rng)))
 }
 
 // Clearing is as likely as setting, so words at every level keep filling and emptying.
@@ -581,6 +712,12 @@ fn random_range_step(edit rng: random.Rng) -> Step {
     1 => :clear_range(random_pick(edit rng), random_pick(edit rng))
     else => random_step(edit rng)
   }
+}
+
+fn random_pattern_step(edit rng: random.Rng) -> Step {
+  chance = [0.0, 0.05, 0.5][rng.below(3)]
+  pattern = pattern_of(0, _ => rng.chance(chance))
+  :write_pattern(random_pick(edit rng), pattern)
 }
 
 fn random_pick(edit rng: random.Rng) -> Pick {
