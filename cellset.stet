@@ -215,10 +215,7 @@ pub fn CellSet.write_pattern(edit self, start: Int, pattern: u64) -> Int {
   require @size - start >= 64 or pattern >> (@size - start) == 0
   claim is_with_pattern(old self, self, start, pattern)
   claim @read_pattern(start) == pattern
-  claim result == range_list(0, 64).count(place => {
-    @is_in_bitmap(start + place) != (old self).is_in_bitmap(start + place)
-  })
-
+  claim result == count_changes(old self, self, start, 64)
   claim terminates
   claim never panics
   claim never allocates
@@ -228,6 +225,11 @@ pub fn CellSet.write_pattern(edit self, start: Int, pattern: u64) -> Int {
   // Clearing comes first, so that a block that empties can give its slot to the next.
   @clear_ones(start, before & ~pattern)
   @set_ones(start, pattern & ~before)
+  proof {
+    bits.counting_a_word(before ^ pattern)
+    counting_changes(old self, self, start, before ^ pattern, 64)
+  }
+
   (before ^ pattern).count_ones()
 }
 
@@ -422,6 +424,13 @@ spec fn is_with_ones(before: CellSet, after: CellSet, start: Int, ones: u64, is_
   }
 }
 
+// How many of the `length` cells from `start` a plain scan finds changed.
+spec fn count_changes(before: CellSet, after: CellSet, start: Int, length: Int) -> Int {
+  range_list(0, length)
+    .count(at => before.is_in_bitmap(start + at) != after.is_in_bitmap(start + at))
+}
+
+// Each 1 in this pattern stands for a cell of the set.
 spec fn CellSet.has_cells_for(self, start: Int, ones: u64) -> Bool {
   every place in 0..64 {
     if has_bit(ones, place) { start + place < @size }

@@ -1,4 +1,4 @@
-// The lemmas behind the claims about ranges in cellset.stet.
+// The lemmas behind the claims about ranges and patterns in cellset.stet.
 
 part of cellset
 
@@ -39,4 +39,16 @@ proof fn passing_a_cell(cells: CellSet, cell: Int, end: Int) {
   claim cells.scan_count(0, cell) < cells.scan_count(0, end)
 
   if end > cell + 1 { passing_a_cell(cells, cell, end - 1) }
+}
+
+proof fn counting_changes(before: CellSet, after: CellSet, start: Int, changes: u64, length: Int) {
+  require 0 <= length <= 64
+  require every place in 0..64 {
+    has_bit(changes, place)
+      == (before.is_in_bitmap(start + place) != after.is_in_bitmap(start + place))
+  }
+
+  claim count_changes(before, after, start, length) == bits.count_in_word(changes, length)
+
+  if length > 0 { counting_changes(before, after, start, changes, length - 1) }
 }
