@@ -58,6 +58,8 @@ fn main() {
 
 A range runs from `low` up to, but not including, `high`.
 
+A pattern is a `u64` that stands for 64 neighboring cells. Its bit i, counting from 0 at the lowest, is cell `start + i`, and `start` needn't be a multiple of 64. So writing `0b101` at 62 sets cells 62 and 64, and clears 63 and 65 to 125. A pattern may overhang the set's end, but one that you write must have 0s there, since a 1 couldn't be read back. If your last pattern may have stray 1s, keep just its lowest `size - start` bits.
+
 | Call | What it does |
 |-|-|
 | `CellSet(size)` | Makes a set of the cells 0 to `size - 1`, all clear. Panics if `size` is negative or above 2^56. |
@@ -68,6 +70,8 @@ A range runs from `low` up to, but not including, `high`.
 | `nth(position)` | Returns the set cell that has exactly `position` set cells below it, or none. It takes any Int. |
 | `count_range(low, high)` | Says how many cells in a range are set. It takes any Ints, and returns 0 unless `low` is below `high`. |
 | `set_range(low, high)`, `clear_range(low, high)` | Sets or clears a range, and returns how many cells it changed. Unless 0 ≤ `low` ≤ `high` ≤ `size`, it panics before changing anything. |
+| `read_pattern(start)` | Returns the pattern that has a 1 for each set cell among the 64 from `start`. It takes any Int, and a number that's out of range gives a 0. |
+| `write_pattern(start, pattern)` | Sets each cell whose bit is 1, clears each whose bit is 0, and returns how many it changed. Unless `start` and each cell whose bit is 1 are in range, it panics before changing anything. |
 | `size`, `count`, `is_empty()` | How many cells there are, how many are set, and whether none is. |
 | `bitmap_bytes()`, `summary_bytes()` | The memory of the plain bitmap, and what the summaries add. |
 | `reserved_bytes()` | All that the set reserves on the heap, including its counts and a packed set's directory of blocks. The CellSet value itself takes about 310 bytes more. |
@@ -88,7 +92,7 @@ Both use a billion cells, about 4,000 of which are set at a time. The times are 
 | avalanche: 200 million operations, half in walks and half mixed | 4.2 to 6.2 s, about a third of it spent choosing cells | 2 MB |
 | billion: ten million mixed operations | 0.45 to 0.65 s | |
 
-Those times are 5 to 15% longer than they'd be without the counts. `sh test/optimized.sh` times the calls on positions and ranges, also on a billion cells:
+Those times are 5 to 15% longer than they'd be without the counts. `sh test/optimized.sh` times the calls on positions, ranges and patterns, also on a billion cells:
 
 | Load | Time | Limit |
 |-|-|-|
@@ -97,6 +101,8 @@ Those times are 5 to 15% longer than they'd be without the counts. `sh test/opti
 | 100,000 counts, likewise | About 1.2 s | 5 s |
 | Setting every cell, or clearing them all | 0.2 to 0.4 s | 1 s |
 | Clearing the whole range, with 4,000 scattered cells set | Under 0.4 ms | 5 ms |
+| Writing ten million patterns end to end | 0.3 to 0.45 s | 2 s |
+| Reading them back | About 0.09 s | 0.5 s |
 
 A pick or a count also adds up one number for each 2^25 cells below its place, so it takes longer in a far larger set. `set_range` visits each word of its range, and `clear_range` only those that have a cell set.
 
@@ -118,15 +124,17 @@ Packing suits sparse sets. With millions of cells set, a call typically takes ab
 - `next_after`, `previous_before`, `first` and `last` give what a plain scan of the set would at that moment, and never a cell outside it. That includes both ends, an empty set, sizes that aren't multiples of 64, and a walk that changes cells.
 - `nth` and `count_range` give what a plain scan of the set would at that moment, for any integers. Positions 0 to `count - 1` give every set cell exactly once, in order, and any other position gives none.
 - `set_range` and `clear_range` leave every cell of the range that way, change no other, and return how many they changed. The answers above depend only on which cells are set, so they're the same as if those cells had been changed one at a time.
+- `read_pattern` agrees with `has` on each of its 64 cells, for any integer.
+- `write_pattern` leaves each of its cells as its bit says, changes no other, and returns how many it changed. Reading from the same `start` then gives that pattern back.
 - In a packed set, no two blocks share a place. A place on a free list is empty and is held by no block, and there's a free place for every block that has none.
-- `has`, `set`, `clear`, the four searches, `nth` and the three calls on ranges never allocate, loop forever or panic, except that setting or clearing panics on a cell or a range that the table above rules out.
+- `has`, `set`, `clear`, the four searches, `nth`, the three calls on ranges and the two on patterns never allocate, loop forever or panic, except that setting, clearing or writing panics on a cell, a range or a pattern that the table above rules out.
 - The limits of two percent and 72 bytes hold for what `summary_bytes()` and `reserved_bytes()` report, and those figures never change.
 
 **Partly proved:** that a search is a short climb and descent. It's proved to call `Layers.word`, which reads one word of a summary, at most 18 times. That claim wouldn't see a scan that read the words in another way. So test/distance.stet checks that each of the four searches, from end to end, takes at most eight times as long as a short one, on the largest set that isn't packed and on a billion cells.
 
 **Only tested:**
 - Ten million mixed operations take under ten seconds (test/billion.stet). The times and the peak in the tables were measured by hand.
-- Picks, counts and ranges keep to the limits in the second table (test/timed/, which test/optimized.sh runs). The five milliseconds are checked as an average of 100 runs. What the counts add to the first table's times was only measured by hand.
+- Picks, counts, ranges and patterns keep to the limits in the second table (test/timed/, which test/optimized.sh runs). The five milliseconds are checked as an average of 100 runs. What the counts add to the first table's times was only measured by hand.
 - `reserved_bytes()` is just what making the set takes from the heap.
 - A sparse set's peak memory stays small while its cells move all over the table, scattered or together, and when they're picked, counted or all cleared (test/memory.stet, on Linux). test/optimized.sh runs that and test/distance.stet on an optimized build too.
 - A block takes the place that was freed last in its section, and a fresh one only if there's none.
@@ -134,4 +142,4 @@ Packing suits sparse sets. With millions of cells set, a call typically takes ab
 
 The claims are in cellset.stet and the modules beside it, and most of their lemmas are in proofs/. As a check on the claims, the tests compare the set with plain versions, packed and not, on generated steps and at the sizes where another level is needed. test/billion.stet checks its answers against a sorted list, and test/avalanche.stet against a hash of those that the package gave before it was tuned.
 
-**Checked at run time:** that a new set's size, and a cell or a range to set or clear, are in range. That comes before any change.
+**Checked at run time:** that a new set's size, a cell or a range to set or clear, and the start and the 1s of a pattern to write, are in range. That comes before any change.
