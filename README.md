@@ -117,29 +117,29 @@ It can take more than that:
 Packing suits sparse sets. With millions of cells set, a call typically takes about 1.5 times as long as it would on a plain layered bitmap.
 
 ## What's proved and what's tested
+**Checked at run time:** a size, a cell, a range or a pattern that the table of calls rules out causes a panic, before anything changes. That includes a pattern with a 1 past the set's end. The proofs cover the calls that pass these checks. It's only tested that they refuse just the cells, ranges and patterns that the table rules out.
+
 **Proved,** for every size, packed or not, and after any series of calls:
 - Making a set succeeds, unless memory runs out. It has the size that was asked for, and no cell set.
 - A summary bit is set exactly when the word beneath it is nonzero, at every level.
 - Setting or clearing a cell leaves it that way, and changes no other. `has` says whether a cell is set, `count` how many are, and `is_empty` whether none is.
 - `next_after`, `previous_before`, `first` and `last` give what a plain scan of the set would at that moment, and never a cell outside it. That includes both ends, an empty set, sizes that aren't multiples of 64, and a walk that changes cells.
 - `nth` and `count_range` give what a plain scan of the set would at that moment, for any integers. Positions 0 to `count - 1` give every set cell exactly once, in order, and any other position gives none.
-- `set_range` and `clear_range` leave every cell of the range that way, change no other, and return how many they changed. The answers above depend only on which cells are set, so they're the same as if those cells had been changed one at a time.
+- `set_range` and `clear_range` leave every cell of the range that way, change no other, and return how many they changed. Searches, picks and counts then answer as if those cells had been changed one at a time.
 - `read_pattern` agrees with `has` on each of its 64 cells, for any integer.
 - `write_pattern` leaves each of its cells as its bit says, changes no other, and returns how many it changed. Reading from the same `start` then gives that pattern back.
-- In a packed set, no two blocks share a place. A place on a free list is empty and is held by no block, and there's a free place for every block that has none.
-- `has`, `set`, `clear`, the four searches, `nth`, the three calls on ranges and the two on patterns never allocate, loop forever or panic, except that setting, clearing or writing panics on a cell, a range or a pattern that the table above rules out.
-- The limits of two percent and 72 bytes hold for what `summary_bytes()` and `reserved_bytes()` report, and those figures never change.
+- A packed set never runs out of places for its blocks. No two blocks share one, and a place is empty when a block takes it.
+- `has`, `set`, `clear`, the four searches, `nth`, and the calls on ranges and patterns never allocate or loop forever, and panic only at the checks above.
+- As `summary_bytes()` and `reserved_bytes()` report it, a set of more than 28,800 cells adds under two percent to the plain bitmap, and a smaller one at most 72 bytes. Those figures never change. They count the heap, and not the CellSet value itself.
 
-**Partly proved:** that a search is a short climb and descent. It's proved to call `Layers.word`, which reads one word of a summary, at most 18 times. That claim wouldn't see a scan that read the words in another way. So test/distance.stet checks that each of the four searches, from end to end, takes at most eight times as long as a short one, on the largest set that isn't packed and on a billion cells.
+**Partly proved:** that a search is a short climb and descent. It's proved to use the helper that reads a summary word, `Layers.word`, at most 18 times. That doesn't rule out a scan that reads words without the helper. So test/distance.stet checks that each of the four searches, from end to end, takes at most eight times as long as a short one, on the largest set that isn't packed and on a billion cells.
 
 **Only tested:**
 - Ten million mixed operations take under ten seconds (test/billion.stet). The times and the peak in the tables were measured by hand.
 - Picks, counts, ranges and patterns keep to the limits in the second table (test/timed/, which test/optimized.sh runs). The five milliseconds are checked as an average of 100 runs. What the counts add to the first table's times was only measured by hand.
 - `reserved_bytes()` is just what making the set takes from the heap.
-- A sparse set's peak memory stays small while its cells move all over the table, scattered or together, and when they're picked, counted or all cleared (test/memory.stet, on Linux). test/optimized.sh runs that and test/distance.stet on an optimized build too.
+- On a billion cells, a sparse set's peak memory stays small while its cells move all over the table, scattered or together, and when they're picked, counted or all cleared (test/memory.stet, on Linux). test/optimized.sh runs that and test/distance.stet on an optimized build too.
 - A block takes the place that was freed last in its section, and a fresh one only if there's none.
 - The demo settles as a scan of every cell would, and into the same pile if its cells are picked at random.
 
 The claims are in cellset.stet and the modules beside it, and most of their lemmas are in proofs/. As a check on the claims, the tests compare the set with plain versions, packed and not, on generated steps and at the sizes where another level is needed. test/billion.stet checks its answers against a sorted list, and test/avalanche.stet against a hash of those that the package gave before it was tuned.
-
-**Checked at run time:** that a new set's size, a cell or a range to set or clear, and the start and the 1s of a pattern to write, are in range. That comes before any change.
