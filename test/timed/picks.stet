@@ -32,6 +32,40 @@ fn time_sparse(shape: Shape) {
   })
 }
 
+type Rectangle { top: Int, rows: Int, left: Int, columns: Int }
+
+// Sets the even columns of each rectangle. A picked cell moves between its column and the next.
+fn time_rectangles(name: Str, row_width: Int, rectangles: [Rectangle], expected_sum: Int) {
+  var cells = CellSet(size), sum = 0
+  for area in rectangles {
+    for row in area.top..area.top + area.rows {
+      for column in area.left..area.left + area.columns by 2 { cells.set(row * row_width + column) }
+    }
+  }
+
+  check_time("a million rounds, {name}", 2s, () => {
+    for round in 0..1_000_000 {
+      cell = cells.nth(1237 * round % unstable_cells) else panic("a pick found nothing")
+      cells.clear(cell)
+      cells.set(cell ^ 1)
+      sum += cell
+    }
+  })
+
+  if sum != expected_sum { panic("the picks add up to {sum}, and not {expected_sum}") }
+}
+
+fn time_tall_patches() {
+  trail = Rectangle { top: 128_000, rows: 120, left: 500, columns: 4 }
+  heap = Rectangle { top: 128_120, rows: 8, left: 500, columns: 940 }
+  time_rectangles("a trail that ends in a heap", 4096, [trail, heap], 524_779_068_780_000)
+
+  tall = Rectangle { top: 128_000, rows: 125, left: 500, columns: 64 }
+  time_rectangles("a rectangle in rows of 4,096", 4096, [tall], 524_542_483_500_000)
+  lower = Rectangle { ..tall, top: 131_072 }
+  time_rectangles("a rectangle in rows of 4,000", 4000, [lower], 524_536_531_500_000)
+}
+
 // One cell at a time is clear, so every answer is known.
 fn time_full() {
   var rng = random.new(1), cells = CellSet(size)
@@ -58,9 +92,19 @@ fn time_full() {
       cells.set(hole)
     }
   })
+
+  check_time("100,000 counts between the ends of regions, full", 5s, () => {
+    for round in 0..100_000 {
+      low = 524_288 * (617 * round % 950) + 524_000
+      cells.clear(low)
+      if cells.count_range(low, low + 498_073_600) != 498_073_599 { panic("a count was wrong") }
+      cells.set(low)
+    }
+  })
 }
 
 fn main() {
+  time_tall_patches()
   for shape in Shape.all { time_sparse(shape) }
   time_full()
 }
