@@ -2,9 +2,13 @@
 
 // Prints how long the work took, and panics unless that's under the limit.
 pub fn check_time(name: Str, limit: Duration, work: fn()) {
-  start = Clock.monotonic()
-  work()
-  took = Clock.monotonic() - start
+  took = time_of(work)
   Console.print("{name}: {took}")
   if took >= limit { panic("{name} took {took}, and the limit is {limit}") }
+}
+
+pub fn time_of(work: fn()) -> Duration {
+  start = Clock.monotonic()
+  work()
+  Clock.monotonic() - start
 }
