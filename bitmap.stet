@@ -61,21 +61,29 @@ pub inline fn Bitmap.clear_bits(edit self, index: Size, mask: u64) -> u64 {
   removed
 }
 
-// Counts the set cells from the start of a block up to, but not including, the cell `end`.
-pub fn Bitmap.count_from(self, first_block: Size, end: Size) -> Int {
-  proved require 4096 * first_block <= end < @capacity()
-  claim result == @count(end) - @count(4096 * first_block)
+// Counts the set cells in the blocks from `first` up to, but not including, `end`.
+pub fn Bitmap.count_blocks(self, first: Size, end: Size) -> Int {
+  proved require first <= end and 4096 * end <= @capacity()
+  claim result == @count(4096 * end) - @count(4096 * first)
 
-  last_block = end >> block_shift
   var count = 0
-  for block in first_block..last_block {
-    invariant count == @count(4096 * block) - @count(4096 * first_block)
+  for block in first..end {
+    invariant count == @count(4096 * block) - @count(4096 * first)
 
     count += @count_in(block)
   }
 
-  proof counting_in_a_block(self, last_block, @words_of(last_block), end % 4096)
-  count + count_bits_below(@words_of(last_block), end % block_cells)
+  count
+}
+
+// Counts the set cells that are below this cell, and in its block.
+pub fn Bitmap.count_in_block_below(self, cell: Size) -> Int {
+  proved require cell < @capacity()
+  claim result == @count(cell) - @count(4096 * (cell / 4096))
+
+  block = cell >> block_shift
+  proof counting_in_a_block(self, block, @words_of(block), cell % 4096)
+  count_bits_below(@words_of(block), cell % block_cells)
 }
 
 // Passes over `n` set cells from the start of a block, and returns the next. There must be one.
@@ -91,18 +99,7 @@ pub fn Bitmap.nth_from(self, first_block: Size, n: Size) -> Int {
     decreases @capacity() - block
 
     count = @count_in(block)
-    if rest < count {
-      words = @words_of(block)
-      proof {
-        counting_in_a_block(self, block, words, 4096)
-        bits.counting_past_the_end(words, 4096)
-      }
-
-      offset = nth_bit(words, rest)
-      proof counting_in_a_block(self, block, words, offset)
-      return (block << block_shift) + offset
-    }
-
+    if rest < count { return @nth_in(block, rest) }
     proof if 4096 * (block + 1) >= @capacity() {
       counts_rise(self, @capacity(), 4096 * (block + 1))
     }
@@ -110,6 +107,44 @@ pub fn Bitmap.nth_from(self, first_block: Size, n: Size) -> Int {
     rest -= count
     block += 1
   }
+}
+
+// Goes back from the start of a block, passes over `n` set cells, and returns the one before them.
+// There must be one.
+pub fn Bitmap.nth_back_from(self, end_block: Size, n: Size) -> Int {
+  spec position = @count(4096 * end_block) - 1 - n
+
+  proved require 4096 * end_block <= @capacity() and position >= 0
+  claim result >= 0 and @is_set(result) and @count(result) == position
+
+  var block = end_block, rest = n
+  loop {
+    invariant 0 < block <= end_block and rest == @count(4096 * block) - 1 - position and rest >= 0
+    decreases block
+
+    block -= 1
+    count = @count_in(block)
+    if rest < count { return @nth_in(block, count - 1 - rest) }
+    rest -= count
+  }
+}
+
+// Returns the block's set cell that has `n` of the block's set cells below it.
+inline fn Bitmap.nth_in(self, block: Size, n: Size) -> Int {
+  spec position = @count(4096 * block) + n
+
+  proved require 4096 * block < @capacity() and position < @count(4096 * (block + 1))
+  claim result >= 0 and @is_set(result) and @count(result) == position
+
+  words = @words_of(block)
+  proof {
+    counting_in_a_block(self, block, words, 4096)
+    bits.counting_past_the_end(words, 4096)
+  }
+
+  offset = nth_bit(words, n)
+  proof counting_in_a_block(self, block, words, offset)
+  (block << block_shift) + offset
 }
 
 // Most of a sparse set's blocks have no words, and aren't worth a call.

@@ -201,6 +201,21 @@ test "cells at the edges of regions are picked and counted on the right side" {
   }
 }
 
+// A heap moves the position at which picks start to come from the region's far end. The second
+// region is the last whole one, and may have a part of another after it.
+test "picks and counts are right all through a region, wherever most of its cells are" {
+  size = 2 * region_cells + each(0, 100 * 4096 + 70)
+  heap = region_cells + each(0, 63, 64, 127) * 4096
+  var rng = random.new(u64(heap))
+  trail = List.filled_by(300, _ => rng.between(region_cells - 4096, size - 1))
+  members = Set.of(trail + List.filled_by(400, n => heap + 7 * n)).keys().sorted()
+  cells = set_of(size, members)
+  for position, cell in members {
+    expect cells.nth(position) == cell and cells.count_range(0, cell) == position
+    expect cells.count_range(cell + 1, size) == members.size - 1 - position
+  }
+}
+
 test "setting or clearing a range returns how many cells it changed" {
   var cells = set_of(130, [0, 63, 64, 129])
   expect cells.set_range(60, 130) == 67

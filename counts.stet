@@ -2,6 +2,10 @@
 //
 // A region is 128 blocks of 4,096 cells, and a district is 64 regions. Only whole ones have a
 // count, since a count is only used to pass over its cells. So a small set has none.
+//
+// A region that has a count can be scanned from either end. A count starts from the end with fewer
+// blocks in between. A pick doesn't know its block, so it starts from the end with fewer set cells
+// in between. Whatever a patch's shape, at most half of the picks then pass over any one block.
 
 import ./bitmap { Bitmap, counts_rise }
 import ./blocks { block_shift }
@@ -77,7 +81,22 @@ pub fn Counts.below(self, bitmap: Bitmap, cell: Size) -> Int {
 
   total(@districts[..district])
     + total(@regions[first_region(district)..region])
-    + bitmap.count_from(first_block(region), cell)
+    + @in_region_below(bitmap, region, cell >> block_shift)
+    + bitmap.count_in_block_below(cell)
+}
+
+// Returns how many of a region's set cells are below one of its blocks.
+fn Counts.in_region_below(self, bitmap: Bitmap, region: Size, block: Size) -> Int {
+  proved require @agree_with(bitmap) and 4096 * block < @size <= bitmap.capacity()
+  proved require region == block / 128
+  claim result == bitmap.count(4096 * block) - bitmap.count(524_288 * region)
+
+  (first, end) = (first_block(region), first_block(region + 1))
+  if @regions.get(region) is some(count) and end - block < block - first {
+    return Int(count) - bitmap.count_blocks(block, end)
+  }
+
+  bitmap.count_blocks(first, block)
 }
 
 // Returns the bitmap's set cell that has `n` set cells below it. There must be one.
@@ -89,6 +108,10 @@ pub fn Counts.nth(self, bitmap: Bitmap, n: Size) -> Int {
   proof adding_counts(@districts, bitmap, :district, 0, district)
   (region, in_region) = pass_over(@regions, first_region(district), in_district)
   proof adding_counts(@regions, bitmap, :region, 64 * district, region)
+  if @regions.get(region) is some(count) and 2 * in_region >= count {
+    return bitmap.nth_back_from(first_block(region + 1), Int(count) - 1 - in_region)
+  }
+
   bitmap.nth_from(first_block(region), in_region)
 }
 
