@@ -62,7 +62,7 @@ pub inline fn Bitmap.clear_bits(edit self, index: Size, mask: u64) -> u64 {
 }
 
 // Counts the set cells in the blocks from `first` up to, but not including, `end`.
-pub fn Bitmap.count_blocks(self, first: Size, end: Size) -> Int {
+pub simd fn Bitmap.count_blocks(self, first: Size, end: Size) -> Int {
   proved require first <= end and 4096 * end <= @capacity()
   claim result == @count(4096 * end) - @count(4096 * first)
 
@@ -87,7 +87,7 @@ pub fn Bitmap.count_in_block_below(self, cell: Size) -> Int {
 }
 
 // Passes over `n` set cells from the start of a block, and returns the next. There must be one.
-pub fn Bitmap.nth_from(self, first_block: Size, n: Size) -> Int {
+pub simd fn Bitmap.nth_from(self, first_block: Size, n: Size) -> Int {
   spec position = @count(4096 * first_block) + n
 
   proved require 4096 * first_block < @capacity() and position < @count(@capacity())
@@ -111,7 +111,7 @@ pub fn Bitmap.nth_from(self, first_block: Size, n: Size) -> Int {
 
 // Goes back from the start of a block, passes over `n` set cells, and returns the one before them.
 // There must be one.
-pub fn Bitmap.nth_back_from(self, end_block: Size, n: Size) -> Int {
+pub simd fn Bitmap.nth_back_from(self, end_block: Size, n: Size) -> Int {
   spec position = @count(4096 * end_block) - 1 - n
 
   proved require 4096 * end_block <= @capacity() and position >= 0
@@ -147,18 +147,20 @@ inline fn Bitmap.nth_in(self, block: Size, n: Size) -> Int {
   (block << block_shift) + offset
 }
 
-// Most of a sparse set's blocks have no words, and aren't worth a call.
+// Its callers have to be `simd`, or this won't use the processor's own way of counting bits.
 inline fn Bitmap.count_in(self, block: Size) -> Int {
   proved require 4096 * block < @capacity()
   claim result == @count(4096 * (block + 1)) - @count(4096 * block)
 
-  words = @words_of(block)
   proof {
-    counting_in_a_block(self, block, words, 4096)
-    bits.counting_past_the_end(words, 4096)
+    counting_in_a_block(self, block, @words_of(block), 4096)
+    bits.counting_past_the_end(@words_of(block), 4096)
   }
 
-  if words.is_empty() { 0 } else { count_bits(words) }
+  match self {
+    :flat(layers) => count_bits(layers.words_of(block))
+    :packed(blocks) => blocks.count_in(block)
+  }
 }
 
 // Returns a block's words. Any that are missing from the end have no cell set.

@@ -74,6 +74,26 @@ pub simd fn count_bits(words: [u64]) -> Int {
   count
 }
 
+// Finding a word by its summary takes over twice as long as counting the next in a row. With more
+// than this many in use, it's quicker to count all 64, even without AVX-512.
+const max_sparse_words = 24
+
+// Counts the bits of the 64 words beneath a summary.
+pub inline fn count_bits_beneath(summary: u64, words: [u64]) -> Int {
+  require words.size == 64
+  proved require every place in 0..64 { has_bit(summary, place) == (words[place] != 0) }
+  claim result == scan_count(words, 4096)
+
+  if summary.count_ones() > max_sparse_words { return count_bits(words) }
+  var count = 0, rest = summary
+  while rest != 0 {
+    count += words[rest.trailing_zeros()].count_ones()
+    rest &= rest - 1
+  }
+
+  count
+}
+
 // Counts the bits below a position, which may be past the last word.
 pub fn count_bits_below(words: [u64], position: Size) -> Int {
   claim result == scan_count(words, position)
@@ -90,7 +110,7 @@ pub fn count_bits_below(words: [u64], position: Size) -> Int {
 }
 
 // Returns the position of the bit that has `n` bits below it. The words must have one.
-pub fn nth_bit(words: [u64], n: Size) -> Int {
+pub simd fn nth_bit(words: [u64], n: Size) -> Int {
   proved require n < scan_count(words, 64 * words.size)
   claim 0 <= result < 64 * words.size
   claim has_position(words, result) and scan_count(words, result) == n

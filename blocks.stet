@@ -12,8 +12,8 @@
 part proofs/blocks
 
 import ./bits {
-  all_bits_if, bit, bit_if, bits_above, bits_below, highest_position, lowest_position, place_mask,
-  word_shift,
+  all_bits_if, bit, bit_if, bits_above, bits_below, count_bits_beneath, highest_position,
+  lowest_position, place_mask, word_shift,
 }
 import ./layers { Layers }
 
@@ -251,6 +251,16 @@ pub inline fn Blocks.words_of(self, block: Size) -> [u64] {
   if not @in_use.has(block) { return [] }
   start = word_in(@slot_of(block), 0)
   @words[start..start + 64]
+}
+
+pub inline fn Blocks.count_in(self, block: Size) -> Int {
+  require block < @in_use.size
+  claim result == bits.scan_count(@words_of(block), 4096)
+
+  if not @in_use.has(block) { return 0 }
+  slot = @slot_of(block)
+  start = word_in(slot, 0)
+  count_bits_beneath(@summaries[slot], @words[start..start + 64])
 }
 
 // The number of cells, rounded up to whole blocks.

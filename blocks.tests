@@ -15,6 +15,24 @@ test "several bits of a word change at once, and the last to go free the slot" {
   expect not blocks.in_use.has(1) and blocks.slots_are_accounted_for()
 }
 
+test "a block's count is right however many of its words are in use" {
+  var rng = random.new(each(1, 2, 3)), blocks = Blocks(2 * block_cells), count = 0
+  var indexes = List.filled_by(64, place => 64 + place)
+  rng.shuffle(edit indexes)
+  for index in indexes {
+    for _ in 0..=rng.below(100) { count += Int(blocks.set(64 * index + rng.below(64))) }
+
+    // Block 0 isn't in use, though the directory gives it the same slot.
+    expect blocks.count_in(1) == count and blocks.count_in(0) == 0
+  }
+
+  rng.shuffle(edit indexes)
+  for index in indexes {
+    for place in 0..64 { count -= Int(blocks.clear(64 * index + place)) }
+    expect blocks.count_in(1) == count
+  }
+}
+
 test "blocks that are far apart are kept side by side" {
   var blocks = Blocks(10 * block_cells)
   expect blocks.set(9 * block_cells + 65) and blocks.set(3) and not blocks.set(3)
