@@ -6,6 +6,10 @@ import ./bits { count_bits, count_bits_below, nth_bit }
 import ./blocks { Blocks, block_cells, block_shift }
 import ./layers { Layers }
 
+// A count asks for its words this many blocks before it needs them.
+const prefetch_distance = 4
+const cache_line_words = 8
+
 pub type Bitmap = flat(Layers) | packed(Blocks)
 
 pub fn Bitmap.capacity(self) -> Int {
@@ -70,10 +74,20 @@ pub simd fn Bitmap.count_blocks(self, first: Size, end: Size) -> Int {
   for block in first..end {
     invariant count == @count(4096 * block) - @count(4096 * first)
 
+    if block + prefetch_distance < end { @prefetch(block + prefetch_distance) }
     count += @count_in(block)
   }
 
   count
+}
+
+// A packed set's blocks may lie in any order, so the processor can't guess which comes next.
+inline fn Bitmap.prefetch(self, block: Size) {
+  proved require 4096 * block < @capacity()
+
+  :packed(blocks) = self else return
+  words = blocks.words_of(block)
+  for index in 0..words.size by cache_line_words { words.prefetch(index) }
 }
 
 // Counts the set cells that are below this cell, and in its block.
