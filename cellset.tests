@@ -171,6 +171,28 @@ test "counts give the positions of a strip's cells" {
   expect cells.count_range(0, 512_320_000) == 800 and cells.nth(800) == 512_336_000
 }
 
+// Each rectangle is a number of rows and the column that it ends at. It has the even ones from 500.
+// test/timed/picks.stet goes on to pick a million times from each of these patches.
+test "a pick finds its cell in a tall patch" {
+  (width, top, rectangles, picked) = each(
+    (4096, 128_000, [(120, 504), (8, 1440)].list(), 524_788_326),
+    (4096, 128_000, [(125, 564)].list(), 524_444_190),
+    (4000, 131_072, [(125, 564)].list(), 524_440_542),
+  )
+  var cells = CellSet(1_000_000_000), row = top
+  for (rows, end) in rectangles {
+    for _ in 0..rows {
+      for column in 500..end by 2 { cells.set(row * width + column) }
+      row += 1
+    }
+  }
+
+  expect cells.count == 4000 and cells.nth(0) == 524_288_500
+  cells.clear(524_288_500)
+  cells.set(524_288_501)
+  expect cells.nth(1237) == picked
+}
+
 const region_cells = 1 << 19
 const district_cells = 1 << 25
 
@@ -387,6 +409,14 @@ test "a pattern can overhang the set's end with 0s" {
 test "a pattern with a 1 past the set's end can't be written" {
   (start, place) = each((137, 63), (192, 8), (199, 1), (199, 57), (199, 63))
   expect_refusal(200, start, 1 | bit(place))
+}
+
+test "the last eight cells take a pattern of eight bits, and the last cell a pattern of one" {
+  var cells = any_empty_set(200)
+  expect cells.write_pattern(192, 0xff) == 8 and cells.read_pattern(192) == 0xff
+  expect cells.write_pattern(199, 0) == 1 and cells.last() == 198
+  (start, pattern) = each((192, u64(0x100)), (199, u64(2)))
+  expect_refusal(200, start, pattern)
 }
 
 fn expect_refusal(size: Size, start: Int, pattern: u64) {

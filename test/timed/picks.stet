@@ -7,10 +7,11 @@ const size = 1_000_000_000
 const width = 32_000
 const unstable_cells = 4000
 
-// A pick scans one region of 2^19 cells. So its worst patch is a band that's spread over just one.
+// A pick scans one region of 2^19 cells, from either end. So its worst patches are a band that's
+// spread over just one, and such a band with a heap at its very middle.
 const region_cells = 1 << 19
 
-type Shape = scattered | patch | run | band
+type Shape = scattered | patch | run | band | heaped_band
 
 fn Shape.random_cell(self, edit rng: random.Rng) -> Int {
   match self {
@@ -18,6 +19,10 @@ fn Shape.random_cell(self, edit rng: random.Rng) -> Int {
     :patch => (16_000 + rng.below(80)) * width + 16_000 + rng.below(100)
     :run => size - 1 - rng.below(2 * unstable_cells)
     :band => 1855 * region_cells + rng.below(region_cells)
+    :heaped_band => {
+      spread = if rng.chance(0.25) { 4096 } else { region_cells }
+      1855 * region_cells + (region_cells - spread) / 2 + rng.below(spread)
+    }
   }
 }
 
