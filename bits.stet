@@ -86,11 +86,26 @@ pub inline fn count_bits_beneath(summary: u64, words: [u64]) -> Int {
 
   if summary.count_ones() > max_sparse_words { return count_bits(words) }
   var count = 0, rest = summary
+  spec var done = 0
   while rest != 0 {
-    count += words[rest.trailing_zeros()].count_ones()
+    // The first `done` words have been counted, and `rest` is the summary of the others.
+    invariant 0 <= done <= 64 and is_part(summary, rest, done, 64)
+    invariant count == scan_count(words, 64 * done) and count <= 64 * done
+    decreases 64 - done
+
+    index = rest.trailing_zeros()
+    proof {
+      taking_the_lowest_bit(summary, rest, done)
+      passing_empty_words(words, done, index)
+      passing_a_word(words, index)
+    }
+
+    count += words[index].count_ones()
     rest &= rest - 1
+    spec done = index + 1
   }
 
+  proof passing_empty_words(words, done, 64)
   count
 }
 

@@ -65,6 +65,28 @@ proof fn passing_a_word(words: [u64], index: Int) {
   counting_a_word(words[index])
 }
 
+proof fn passing_empty_words(words: [u64], from: Int, to: Int) {
+  require 0 <= from <= to <= words.size, every index in from..to { words[index] == 0 }
+  claim scan_count(words, 64 * to) == scan_count(words, 64 * from)
+
+  if from < to {
+    passing_empty_words(words, from, to - 1)
+    passing_a_word(words, to - 1)
+  }
+}
+
+proof fn taking_the_lowest_bit(word: u64, rest: u64, from: Int) {
+  spec lowest = rest.trailing_zeros()
+
+  require rest != 0, from >= 0, is_part(word, rest, from, 64)
+
+  claim from <= lowest < 64 and every place in from..lowest { not has_bit(word, place) }
+  claim is_part(word, rest & (rest - 1), lowest + 1, 64)
+
+  prove rest & (rest - 1) == rest & bits_above(lowest) by bits
+  masking_upward(rest, lowest)
+}
+
 pub proof fn counting_past_the_end(words: [u64], end: Int) {
   require end >= 64 * words.size
   claim scan_count(words, end) == scan_count(words, 64 * words.size)
