@@ -96,7 +96,6 @@ pub fn Bitmap.count_in_block_below(self, cell: Size) -> Int {
   claim result == @count(cell) - @count(4096 * (cell / 4096))
 
   block = cell >> block_shift
-  proof counting_in_a_block(self, block, @words_of(block), cell % 4096)
   count_bits_below(@words_of(block), cell % block_cells)
 }
 

@@ -82,9 +82,6 @@ proof fn taking_the_lowest_bit(word: u64, rest: u64, from: Int) {
 
   claim from <= lowest < 64 and every place in from..lowest { not has_bit(word, place) }
   claim is_part(word, rest & (rest - 1), lowest + 1, 64)
-
-  prove rest & (rest - 1) == rest & bits_above(lowest) by bits
-  masking_upward(rest, lowest)
 }
 
 pub proof fn counting_past_the_end(words: [u64], end: Int) {
