@@ -18,17 +18,17 @@ const patch_rows = 8
 // The hash of every answer, as the first version of the package gave them.
 const expected_hash: u64 = 0xca3aa97ccf49b6f6
 
-type Avalanche {
+pub type Avalanche {
   cells: CellSet,
   rng: random.Rng,
   // The top left cell of each patch.
   corners: List<Int>,
   // Every set cell is here, along with some that have been cleared since.
   tracked: List<Int>,
-  hash: u64 = 0,
+  pub readonly hash: u64 = 0,
 }
 
-fn Avalanche.new() -> Avalanche {
+pub fn Avalanche.new() -> Avalanche {
   var rng = random.new(1)
   corners = List.filled_by(patches, _ => rng.below(size - patch_rows * width))
   var avalanche = Avalanche { cells: CellSet(size), rng, corners, tracked: [] }
@@ -117,18 +117,25 @@ fn Avalanche.count_in_patches(self) -> Int {
   count
 }
 
-fn main() -> u8 {
-  start = Clock.monotonic()
-  var avalanche = Avalanche(), done = 0, is_upward = true, walking = 0s
-  while done < operations {
+// Does at least this many operations. Returns how many, and how long the walks took.
+pub fn Avalanche.run(edit self, wanted: Int) -> (Int, Duration) {
+  var done = 0, is_upward = true, walking = 0s
+  while done < wanted {
     walk_start = Clock.monotonic()
-    walked = avalanche.walk(is_upward)
+    walked = @walk(is_upward)
     walking += Clock.monotonic() - walk_start
-    avalanche.mix(walked / 5)
+    @mix(walked / 5)
     done += walked + walked / 5 * 5
     is_upward = not is_upward
   }
 
+  (done, walking)
+}
+
+fn main() -> u8 {
+  start = Clock.monotonic()
+  var avalanche = Avalanche()
+  (done, walking) = avalanche.run(operations)
   took = Clock.monotonic() - start
   Log.line("{took.ms()} ms, of which walks took {walking.ms()} ms")
   Console.print("{done.with_commas()} operations, with the hash {avalanche.hash.hex(16)}")

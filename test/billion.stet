@@ -8,9 +8,9 @@ const operations = 10_000_000
 const unstable_cells = 4000
 const time_limit = 10s
 
-type Operation = set | clear | has | next | previous
+pub type Operation = set | clear | has | next | previous
 
-fn apply(edit cells: CellSet, operation: Operation, cell: Int) -> Int? {
+pub fn apply(edit cells: CellSet, operation: Operation, cell: Int) -> Int? {
   match operation {
     :set => cells.set(cell)
     :clear => cells.clear(cell)
@@ -39,11 +39,11 @@ fn apply_plainly(edit members: List<Int>, operation: Operation, cell: Int) -> In
 
 // Does each kind of operation about equally often, and returns a hash of all the answers. Each cell
 // that's set replaces an earlier one, so a few thousand are set throughout.
-fn exercise(perform: fn(Operation, Int) -> Int?) -> u64 {
+pub fn exercise(wanted: Int, perform: fn(Operation, Int) -> Int?) -> u64 {
   var rng = random.new(1), hash = u64(0), done = 0
   var recent = List.filled_by(unstable_cells, _ => rng.below(size))
   for cell in recent { hash = mix(hash, perform(:set, cell)) }
-  while done < operations {
+  while done < wanted {
     // Half of the cells are anywhere, and half are near a set one, as an avalanche's would be.
     near = recent[rng.below(unstable_cells)] + rng.between(-8, 8)
     cell = if rng.below(2) == 0 and 0 <= near < size { near } else { rng.below(size) }
@@ -68,7 +68,7 @@ fn mix(hash: u64, answer: Int?) -> u64 {
 fn main() -> u8 {
   start = Clock.monotonic()
   var cells = CellSet(size)
-  answers = exercise((operation, cell) => apply(edit cells, operation, cell))
+  answers = exercise(operations, (operation, cell) => apply(edit cells, operation, cell))
   took = Clock.monotonic() - start
   Console.print("{operations.with_commas()} operations: {took.ms()} ms")
 
@@ -78,7 +78,7 @@ fn main() -> u8 {
   Console.print("summaries: {summaries.with_commas()} bytes ({percent.to_fixed(2)}%)")
 
   var members = List<Int>()
-  expected = exercise((operation, cell) => apply_plainly(edit members, operation, cell))
+  expected = exercise(operations, (operation, cell) => apply_plainly(edit members, operation, cell))
   if answers != expected { return failure("the answers differ from a sorted list's") }
   if took > time_limit { return failure("the operations took more than {time_limit}") }
   if bitmap != size / 8 or percent >= 2.0 { return failure("the set takes too much memory") }
