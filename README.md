@@ -3,7 +3,7 @@ A set of integers that finds the next or previous member among a billion positio
 
 It keeps one bit for each cell, a summary bit above each 64-bit word that says whether anything in it is set, and further summaries up to a single word. A search climbs until a summary shows something on its side, and then descends to it.
 
-It can also pick a set cell by its position, and count the set cells in a range. For those it keeps a count for each region of 2^19 cells, and for each 64 regions. So a pick scans the blocks of just one region, and a count those of two.
+It can also pick a set cell by its position, and count the set cells in a range. For those it keeps a count for each region of 2^19 cells, and for each 64 regions. So a pick scans the blocks of just one region, and a count those of two. A scan starts from the nearer end of a whole region, and in a packed set it skips the empty words of a sparse block.
 
 A set of more than 2^25 cells also packs its bitmap. It reserves room for every cell when it's made, but only a block of 4,096 cells that has one set takes a place there, and those blocks lie side by side. So a sparse set fits in the cache, and the system never has to supply most of its memory.
 
@@ -85,24 +85,27 @@ demo/main.stet drops a thousand grains of sand on a table of a billion cells, to
     stet build test/avalanche.stet -o tmp/avalanche && tmp/avalanche
     stet build test/billion.stet -o tmp/billion && tmp/billion
 
-Both use a billion cells, about 4,000 of which are set at a time. The times are from one core of a shared Intel Xeon, and vary with its load.
+Both use a billion cells, about 4,000 of which are set at a time. Every time limit holds in an optimized build, both with and without AVX-512. A default build uses it where the processor has it, and `stet build --no-avx512` leaves it out. The times are from those two builds on one core of a shared Intel Xeon, and can be over half as long again when it's busy.
 
-| Program | Time | Peak memory |
-|-|-|-|
-| avalanche: 200 million operations, half in walks and half mixed | 4.2 to 6.2 s, about a third of it spent choosing cells | 2 MB |
-| billion: ten million mixed operations | 0.45 to 0.65 s | |
+| Program | With AVX-512 | Without | Peak memory |
+|-|-|-|-|
+| avalanche: 200 million operations, half in walks and half mixed. About a third of the time is spent choosing cells | 3.8 s | 3.7 s | 2 MB |
+| billion: ten million mixed operations | 0.46 s | 0.45 s | |
 
-Those times are 5 to 15% longer than they'd be without the counts. `sh test/optimized.sh` times the calls on positions, ranges and patterns, also on a billion cells:
+Those times are up to 10% longer than they'd be without the counts, and the limit is 25% (`sh test/upkeep.sh`). `sh test/optimized.sh` times the calls on positions, ranges and patterns in both builds, also on a billion cells:
 
-| Load | Time | Limit |
-|-|-|-|
-| A million rounds of picking, clearing and setting, with 4,000 set, scattered or in one patch | 0.3 to 0.8 s | 2 s |
-| 100,000 picks, with every cell set and a change before each | About 0.7 s | 5 s |
-| 100,000 counts, likewise | About 1.2 s | 5 s |
-| Setting every cell, or clearing them all | 0.2 to 0.4 s | 1 s |
-| Clearing the whole range, with 4,000 scattered cells set | Under 0.4 ms | 5 ms |
-| Writing ten million patterns end to end | 0.3 to 0.45 s | 2 s |
-| Reading them back | About 0.09 s | 0.5 s |
+| Load | With AVX-512 | Without | Limit |
+|-|-|-|-|
+| A million rounds of picking, clearing and setting, with 4,000 set, scattered or in a rectangle, a run or a trail | 0.25 to 0.4 s | 0.25 to 0.4 s | 2 s |
+| The same in the slowest patch that's been found, a speckled band with a heap in its middle | 1.0 s | 1.1 s | 2 s |
+| 100,000 picks at random, with every cell set and a change before each | 0.5 s | 1.1 s | 5 s |
+| The same at the slowest places | 0.9 s | 2.0 s | 5 s |
+| 100,000 counts of random ranges, with every cell set and a change before each | 0.8 s | 1.5 s | 5 s |
+| The same between the slowest places | 1.6 s | 2.7 s | 5 s |
+| Setting every cell, or clearing them all | 0.2 to 0.3 s | 0.2 to 0.3 s | 1 s |
+| Clearing the whole range, with 4,000 scattered cells set | Under 0.4 ms | Under 0.4 ms | 5 ms |
+| Writing ten million patterns end to end | 0.2 to 0.3 s | 0.2 to 0.3 s | 2 s |
+| Reading them back | 0.08 s | 0.08 s | 0.5 s |
 
 A pick or a count also adds up one number for each 2^25 cells below its place, so it takes longer in a far larger set. `set_range` visits each word of its range, and `clear_range` only those that have a cell set.
 
@@ -135,8 +138,10 @@ Packing suits sparse sets. With millions of cells set, a call typically takes ab
 **Partly proved:** that a search is a short climb and descent. It's proved to use the helper that reads a summary word, `Layers.word`, at most 18 times. That doesn't rule out a scan that reads words without the helper. So test/distance.stet checks that each of the four searches, from end to end, takes at most eight times as long as a short one, on the largest set that isn't packed and on a billion cells.
 
 **Only tested:**
-- Ten million mixed operations take under ten seconds (test/billion.stet). The times and the peak in the tables were measured by hand.
-- Picks, counts, ranges and patterns keep to the limits in the second table (test/timed/, which test/optimized.sh runs). The five milliseconds are checked as an average of 100 runs. What the counts add to the first table's times was only measured by hand.
+- The time limits, each with and without AVX-512. On a processor that lacks it, the checks only time the code without. The times and the peak in the tables were measured by hand.
+  - Ten million mixed operations take under ten seconds (test/billion.stet).
+  - Picks, counts, ranges and patterns keep to the limits in the second table (test/timed/, which test/optimized.sh runs). Besides fixed loads, it times the slowest of 600 drawn patches, places to pick and ranges. The five milliseconds are checked as an average of 100 runs.
+  - The counts add at most a quarter to the first table's times (test/upkeep.sh). That's checked on the first million operations of each program, as the median of 41 runs.
 - `reserved_bytes()` is just what making the set takes from the heap.
 - On a billion cells, a sparse set's peak memory stays small while its cells move all over the table, scattered or together, and when they're picked, counted or all cleared (test/memory.stet, on Linux). test/optimized.sh runs that and test/distance.stet on an optimized build too.
 - A block takes the place that was freed last in its section, and a fresh one only if there's none.

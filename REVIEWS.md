@@ -15,7 +15,7 @@ Tried from a separate project that imports the package, in an optimized build:
   - Writing ten million dense, sparse or empty patterns took up to 0.7 s (2 s), and reading them 0.17 s (0.5 s).
 
 ### For the owner to decide
-README.md or NOTES.md names each of these, so none is counted as a bug. The first is the likeliest to hurt.
+README.md or NOTES.md names each of these, so none is counted as a bug. The first is the likeliest to hurt. (The owner has since settled all four, and kept the program as it is.)
 
 1. **Should a 1 past the set's end stop the program?** On 200 cells, `write_pattern(192, 0xFFFFFFFFFFFFFFFF)` panics, and so does `write_pattern(199, 2)`. The ticket says that `start` may be any cell, and names only a bad `start` as a panic. But it also says that a write reads back, and such a 1 couldn't. Toppling code that doesn't mask its last pattern will run until a stray 1 first appears there, and then stop. The panic says only that a `require` wasn't met, just as for a bad `start`. This is NOTES.md's open question.
 2. **Should a very large set reuse memory as its cells move?** 32,000 cells that slid down a set of 2^36, one to a block, took 4.2 GB, though no more than 17 MB of blocks were in use at once. On a billion cells, 4,000 took 9 MB.
