@@ -74,17 +74,21 @@ pub simd fn count_bits(words: [u64]) -> Int {
   count
 }
 
-// Finding a word by its summary takes over twice as long as counting the next in a row. With more
-// than this many in use, it's quicker to count all 64, even without AVX-512.
+// With more words in use than this, it's quicker to count all 64 than to find each by its summary.
+// AVX-512 counts eight at a time.
 const max_sparse_words = 24
+const max_sparse_words_avx512 = 6
 
 // Counts the bits of the 64 words beneath a summary.
 pub inline fn count_bits_beneath(summary: u64, words: [u64]) -> Int {
   require words.size == 64
   proved require every place in 0..64 { has_bit(summary, place) == (words[place] != 0) }
   claim result == scan_count(words, 4096)
+  claim terminates
+  claim never panics
 
-  if summary.count_ones() > max_sparse_words { return count_bits(words) }
+  limit = if has_avx512() { max_sparse_words_avx512 } else { max_sparse_words }
+  if summary.count_ones() > limit { return count_bits(words) }
   var count = 0, rest = summary
   spec var done = 0
   while rest != 0 {
