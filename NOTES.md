@@ -1,7 +1,7 @@
 # Notes
 
 ## Open questions
-None.
+1. Is the two-second limit on a million rounds meant for picks that are spread over the positions? I've taken it so, as in an avalanche that topples at random. Without AVX-512, picking the middle position every time can take 2.2 to 2.6 s. That needs a patch such as 127 rows of 4,096 with 15 lone cells in each, and a heap in the last. Finer counts would cure it, but they'd change what `reserved_bytes()` answers, and the smallest packed set has no room for them under rule 6.
 
 ## Rules that must always hold
 1. No unstable cell is overlooked: a summary bit is set exactly when the word beneath it is nonzero.
@@ -23,7 +23,7 @@ None.
 - A set of up to 64 cells still has a summary word.
 - "One bit per cell" leaves open where the bits lie, so a large set may pack them. Its sections needn't share memory.
 - On a billion cells, in an optimized build, with or without AVX-512, rule 5's limit holds, and so do these:
-  - With about 4,000 set, scattered or in one patch of any shape and in any place, a million rounds of picking a cell, clearing it and setting another take under two seconds.
+  - With about 4,000 set, scattered or in one patch of any shape and in any place, a million rounds of picking a cell at random, clearing it and setting another take under two seconds.
   - However many are set, 100,000 picks or counts, with a cell changed before each, take under five seconds, wherever the ranges begin and end.
   - Setting every cell takes under a second, and so does clearing them all.
   - Clearing the whole range when 4,000 scattered cells are set takes under five milliseconds, and the set's memory stays that of a sparse set.

@@ -96,8 +96,8 @@ Those times are up to 10% longer than they'd be without the counts, and the limi
 
 | Load | With AVX-512 | Without | Limit |
 |-|-|-|-|
-| A million rounds of picking, clearing and setting, with 4,000 set, scattered or in a rectangle, a run or a trail | 0.25 to 0.4 s | 0.25 to 0.4 s | 2 s |
-| The same in the slowest patch that's been found, a speckled band with a heap in its middle | 1.0 s | 1.1 s | 2 s |
+| A million rounds of picking at random, clearing and setting, with 4,000 set, scattered or in a rectangle, a run or a trail | 0.25 to 0.4 s | 0.25 to 0.4 s | 2 s |
+| The same in the slowest patch that's been found, a speckled band with a heap in its middle | 0.5 s | 1.1 s | 2 s |
 | 100,000 picks at random, with every cell set and a change before each | 0.5 s | 1.1 s | 5 s |
 | The same at the slowest places | 0.9 s | 2.0 s | 5 s |
 | 100,000 counts of random ranges, with every cell set and a change before each | 0.8 s | 1.5 s | 5 s |
@@ -106,6 +106,8 @@ Those times are up to 10% longer than they'd be without the counts, and the limi
 | Clearing the whole range, with 4,000 scattered cells set | Under 0.4 ms | Under 0.4 ms | 5 ms |
 | Writing ten million patterns end to end | 0.2 to 0.3 s | 0.2 to 0.3 s | 2 s |
 | Reading them back | 0.08 s | 0.08 s | 0.5 s |
+
+The limit on a million rounds is for picks that are spread over the positions. Always picking the slowest position of the slowest patch takes about 1 s with AVX-512, and 2.2 to 2.6 s without. In a program that imports the package, sparse patches only get the full gain from AVX-512 in a release, and a plain build's times are nearer to those without.
 
 A pick or a count also adds up one number for each 2^25 cells below its place, so it takes longer in a far larger set. `set_range` visits each word of its range, and `clear_range` only those that have a cell set.
 
