@@ -62,7 +62,7 @@ A pattern is a `u64` that stands for 64 neighboring cells. Its bit i, counting f
 
 | Call | What it does |
 |-|-|
-| `CellSet(size)` | Makes a set of the cells 0 to `size - 1`, all clear. Panics if `size` is negative or above 2^56. |
+| `CellSet(size)` | Makes a set of the cells 0 to `size - 1`, all clear. The size is fixed, and may be 0. Panics if `size` is negative or above 2^56. |
 | `set(cell)`, `clear(cell)` | Changes a cell, unless it's that way already. Panics if the cell is out of range. |
 | `has(cell)` | Says whether a cell is set. A number that's out of range isn't. |
 | `next_after(cell)`, `previous_before(cell)` | Returns the nearest set cell strictly above or below any Int, or none. To include `cell` itself, ask for `next_after(cell - 1)`. |
@@ -96,7 +96,7 @@ Those times are up to 10% longer than they'd be without the counts, and the limi
 
 | Load | With AVX-512 | Without | Limit |
 |-|-|-|-|
-| A million rounds of picking at random, clearing and setting, with 4,000 set, scattered or in a rectangle, a run or a trail | 0.25 to 0.4 s | 0.25 to 0.4 s | 2 s |
+| A million rounds of picking at random, clearing and setting, with about 4,000 set, scattered or in one patch of any shape and in any place | 0.25 to 0.4 s | 0.25 to 0.4 s | 2 s |
 | The same in the slowest patch that's been found, a speckled band with a heap in its middle | 0.5 s | 1.1 s | 2 s |
 | 100,000 picks at random, with every cell set and a change before each | 0.5 s | 1.1 s | 5 s |
 | The same at the slowest places | 0.9 s | 2.0 s | 5 s |
@@ -107,7 +107,7 @@ Those times are up to 10% longer than they'd be without the counts, and the limi
 | Writing ten million patterns end to end | 0.2 to 0.3 s | 0.2 to 0.3 s | 2 s |
 | Reading them back | 0.08 s | 0.08 s | 0.5 s |
 
-The limit on a million rounds is for picks that are spread over the positions. Always picking the slowest position of the slowest patch takes about 1 s with AVX-512, and 2.2 to 2.6 s without. In a program that imports the package, sparse patches only get the full gain from AVX-512 in a release, and a plain build's times are nearer to those without.
+The limits on 100,000 picks or counts hold however many cells are set, and wherever the ranges begin and end. Clearing the whole range leaves a sparse set's memory as it was. The limit on a million rounds is for picks that are spread over the positions. Picking one position every time can take longer. Without AVX-512, position 1,999 takes about 3.2 s when there are 25 lone cells in each of 127 rows and a heap in the next. In a program that imports the package, sparse patches only get the full gain from AVX-512 in a release, and a plain build's times are nearer to those without.
 
 A pick or a count also adds up one number for each 2^25 cells below its place, so it takes longer in a far larger set. `set_range` visits each word of its range, and `clear_range` only those that have a cell set.
 
