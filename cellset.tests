@@ -35,6 +35,33 @@ test "a cell outside the range can't be set or cleared" {
   }) fails tasks.StopReport { .. }
 }
 
+test "a size that's negative or above 2^56 is refused" {
+  sim.allow_panics(1)
+  size: Int = each(-1, (1 << 56) + 1)
+  expect tasks.isolated(() => CellSet(size).size) fails tasks.StopReport { .. }
+}
+
+test "a copy stays as it was when the original changes" {
+  var cells = CellSet(1_000_000_000)
+  for cell in [7, 600_000_000] { cells.set(cell) }
+  kept = copy cells
+  cells.clear(7)
+  expect cells.set_range(4096, 4100) == 4
+  expect cells.count == 5 and cells.first() == 4096 and cells.nth(4) == 600_000_000
+  expect kept.count == 2 and kept.first() == 7 and kept.nth(1) == 600_000_000
+  expect not kept.has(4096)
+}
+
+test "cell numbers can pass 2^32" {
+  var cells = CellSet(4_294_967_396)
+  cells.set(5)
+  expect cells.write_pattern(4_294_967_294, 0xb) == 3
+  expect cells.nth(3) == 4_294_967_297 and cells.count_range(0, 4_294_967_296) == 3
+  expect cells.next_after(5) == 4_294_967_294
+  expect cells.previous_before(4_294_967_297) == 4_294_967_295
+  expect cells.clear_range(6, 4_294_967_396) == 3 and cells.last() == 5
+}
+
 test "a summary bit stays set until the last cell beneath it is cleared" {
   // These 130 cells take three words, and the fourth word is their summary.
   var cells = CellSet(130)
@@ -140,6 +167,22 @@ test "a walk meets cells that are set ahead of it, and not those that are cleare
   }
 
   expect met == [10, 12, 9999] and cells.first() == 9 and cells.count == 1
+}
+
+test "a downward walk meets cells that are set below it, and not those that are cleared" {
+  var cells = set_of(10_000, [10, 5000, 9000]), met = List<Int>(), at = cells.last()
+  while at is some(cell) {
+    met.push(cell)
+    cells.clear(cell)
+    if cell == 9000 {
+      for added in [9999, 4096] { cells.set(added) }
+      cells.clear(5000)
+    }
+
+    at = cells.previous_before(cell)
+  }
+
+  expect met == [9000, 4096, 10] and cells.count == 1 and cells.has(9999)
 }
 
 test "a count includes the low end of its range and not the high one, and takes any numbers" {
@@ -438,6 +481,15 @@ test "a pattern can cross from one section to the next" {
   expect cells.count == 2 and cells.next_after(7) == 999_999_999
 }
 
+test "a range and a pattern can meet at a large set's end" {
+  var cells = CellSet(1_000_000_000)
+  expect cells.set_range(999_999_990, 1_000_000_000) == 10
+  expect cells.read_pattern(999_999_988) == 0xffc
+  expect cells.write_pattern(999_999_988, 0x555) == 6
+  expect cells.count == 6 and cells.nth(0) == 999_999_988 and cells.last() == 999_999_998
+  expect cells.read_pattern(999_999_998) == 1
+}
+
 test "a walk meets a pattern's cells that are set ahead of it, and not those that are cleared" {
   var cells = set_of(10_000, [10, 20, 9000]), met = List<Int>(), at = cells.first()
   while at is some(cell) {
@@ -498,6 +550,17 @@ test "the bitmap and its summaries are whole words" {
   (size, bytes) = each((0, (0, 0)), (1, (8, 8)), (65, (16, 8)), (4096, (512, 8)), (4097, (520, 24)))
   cells = CellSet(size)
   expect (cells.bitmap_bytes(), cells.summary_bytes()) == bytes
+}
+
+test "the figures for memory are exact" {
+  (size, bytes) = each(
+    (28_800, (3600, 72, 3672)),
+    (28_801, (3608, 72, 3680)),
+    (33_554_432, (4_194_304, 66_584, 4_261_148)),
+    (1_000_000_000, (125_000_000, 1_984_136, 127_480_386)),
+  )
+  cells = CellSet(size)
+  expect (cells.bitmap_bytes(), cells.summary_bytes(), cells.reserved_bytes()) == bytes
 }
 
 // Rounding adds less than a word to each of at most nine summaries, which can't reach two percent
