@@ -84,14 +84,7 @@ pub inline fn CellSet.set(edit self, cell: Int) {
   claim never panics
   claim never allocates
 
-  added = @bitmap.set_bits(cell >> word_shift, bit(cell))
-  proof {
-    bits.counting_one_bit(added, cell)
-    counting_a_change(old @bitmap, @bitmap, cell / 64, added, @size)
-  }
-
-  @count += Int(added != 0)
-  @counts.add(cell, Int(added != 0), proof_only(old @bitmap), proof_only(@bitmap))
+  @change_word(cell >> word_shift, bit(cell), is_setting: true)
 }
 
 // Clears a cell, if it isn't clear already. It panics if the cell is outside the set's range.
@@ -102,14 +95,26 @@ pub inline fn CellSet.clear(edit self, cell: Int) {
   claim never panics
   claim never allocates
 
-  removed = @bitmap.clear_bits(cell >> word_shift, bit(cell))
-  proof {
-    bits.counting_one_bit(removed, cell)
-    counting_a_change(@bitmap, old @bitmap, cell / 64, removed, @size)
+  @change_word(cell >> word_shift, bit(cell), is_setting: false)
+}
+
+// Sets or clears these bits of one word, and brings `count` and the counts up to date. Every change
+// to the set goes through here. It's inline, so that `is_setting` costs nothing at run time.
+inline fn CellSet.change_word(edit self, index: Size, mask: u64, is_setting: Bool) {
+  proved require mask != 0 and bits.are_below(index, mask, @size)
+  claim is_with_ones(old self, self, 64 * index, mask, is_setting)
+  claim never panics
+
+  changed = if is_setting { @bitmap.set_bits(index, mask) } else { @bitmap.clear_bits(index, mask) }
+  proof if is_setting {
+    counting_a_change(old @bitmap, @bitmap, index, changed, @size)
+  } else {
+    counting_a_change(@bitmap, old @bitmap, index, changed, @size)
   }
 
-  @count -= Int(removed != 0)
-  @counts.add(cell, -Int(removed != 0), proof_only(old @bitmap), proof_only(@bitmap))
+  gain = if is_setting { changed.count_ones() } else { -changed.count_ones() }
+  @count += gain
+  @counts.add(index << word_shift, gain, proof_only(old @bitmap), proof_only(@bitmap))
 }
 
 // Sets the cells from `low` up to, but not including, `high`, and returns how many were clear.
@@ -129,23 +134,12 @@ pub fn CellSet.set_range(edit self, low: Int, high: Int) -> Int {
 
     end = min(word_end(done), high)
     proof bits.masking_between(done, end - 1)
-    @set_in_word(done >> word_shift, bits_between(done, end - 1))
+    @change_word(done >> word_shift, bits_between(done, end - 1), is_setting: true)
     done = end
   }
 
   proof counting_a_range(old self, self, low, high, true)
   @count - count_before
-}
-
-inline fn CellSet.set_in_word(edit self, index: Size, mask: u64) {
-  proved require mask != 0 and bits.are_below(index, mask, @size)
-  claim is_with_ones(old self, self, 64 * index, mask, true)
-  claim never panics
-
-  added = @bitmap.set_bits(index, mask)
-  proof counting_a_change(old @bitmap, @bitmap, index, added, @size)
-  @count += added.count_ones()
-  @counts.add(index << word_shift, added.count_ones(), proof_only(old @bitmap), proof_only(@bitmap))
 }
 
 // Clears the cells from `low` up to, but not including, `high`, and returns how many were set. It
@@ -166,27 +160,11 @@ pub fn CellSet.clear_range(edit self, low: Int, high: Int) -> Int {
 
     done = min(word_end(cell), high)
     proof bits.masking_between(cell, done - 1)
-    @clear_in_word(cell >> word_shift, bits_between(cell, done - 1))
+    @change_word(cell >> word_shift, bits_between(cell, done - 1), is_setting: false)
   }
 
   proof counting_a_range(old self, self, low, high, false)
   count_before - @count
-}
-
-inline fn CellSet.clear_in_word(edit self, index: Size, mask: u64) {
-  proved require mask != 0 and bits.are_below(index, mask, @size)
-  claim is_with_ones(old self, self, 64 * index, mask, false)
-  claim never panics
-
-  removed = @bitmap.clear_bits(index, mask)
-  proof counting_a_change(@bitmap, old @bitmap, index, removed, @size)
-  @count -= removed.count_ones()
-  @counts.add(
-    index << word_shift,
-    -removed.count_ones(),
-    proof_only(old @bitmap),
-    proof_only(@bitmap),
-  )
 }
 
 // Returns 64 cells at once. Bit i, from 0 at the lowest, says whether cell `start` + i is set.
@@ -223,8 +201,8 @@ pub fn CellSet.write_pattern(edit self, start: Int, pattern: u64) -> Int {
   before = @read_pattern(start)
 
   // Clearing comes first, so that a block that empties can give its slot to the next.
-  @clear_ones(start, before & ~pattern)
-  @set_ones(start, pattern & ~before)
+  @change_ones(start, before & ~pattern, is_setting: false)
+  @change_ones(start, pattern & ~before, is_setting: true)
   proof {
     bits.counting_a_word(before ^ pattern)
     counting_changes(old self, self, start, before ^ pattern, 64)
@@ -233,28 +211,16 @@ pub fn CellSet.write_pattern(edit self, start: Int, pattern: u64) -> Int {
   (before ^ pattern).count_ones()
 }
 
-// Sets the cells whose bits are 1 in a pattern.
-inline fn CellSet.set_ones(edit self, start: Size, ones: u64) {
+// Sets or clears the cells whose bits are 1 in a pattern.
+inline fn CellSet.change_ones(edit self, start: Size, ones: u64, is_setting: Bool) {
   proved require @has_cells_for(start, ones)
-  claim is_with_ones(old self, self, start, ones, true)
+  claim is_with_ones(old self, self, start, ones, is_setting)
   claim never panics
 
   index = start >> word_shift
   (first, second) = split_pattern(start, ones)
-  if first != 0 { @set_in_word(index, first) }
-  if second != 0 { @set_in_word(index + 1, second) }
-}
-
-// Clears the cells whose bits are 1 in a pattern.
-inline fn CellSet.clear_ones(edit self, start: Size, ones: u64) {
-  proved require @has_cells_for(start, ones)
-  claim is_with_ones(old self, self, start, ones, false)
-  claim never panics
-
-  index = start >> word_shift
-  (first, second) = split_pattern(start, ones)
-  if first != 0 { @clear_in_word(index, first) }
-  if second != 0 { @clear_in_word(index + 1, second) }
+  if first != 0 { @change_word(index, first, is_setting) }
+  if second != 0 { @change_word(index + 1, second, is_setting) }
 }
 
 pub fn CellSet.is_empty(self) -> Bool {
