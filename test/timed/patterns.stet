@@ -1,8 +1,8 @@
 // Times writing ten million patterns end to end on a billion cells, and reading them back.
 import cellset { CellSet }
 import ./limit { check_time }
+import ./workloads { size }
 
-const size = 1_000_000_000
 const patterns = 10_000_000
 
 // About half of the bits are 1s, and each seed gives other patterns.

@@ -2,10 +2,12 @@
 import cellset { CellSet }
 import random
 import ./limit { check_time }
+import ./workloads {
+  Patch, Rectangle, clear_nth, count_with_hole, full_set, pick_with_hole, size, topple,
+  unstable_cells,
+}
 
-const size = 1_000_000_000
 const width = 32_000
-const unstable_cells = 4000
 
 // A pick scans one region of 2^19 cells, from either end. So its worst patches are a band that's
 // spread over just one, and such a band with a heap at its very middle.
@@ -31,79 +33,53 @@ fn time_sparse(shape: Shape) {
   check_time("a million rounds, {shape.name}", 2s, () => {
     for _ in 0..1_000_000 {
       while cells.count < unstable_cells { cells.set(shape.random_cell(edit rng)) }
-      cells.clear(cells.nth(rng.below(cells.count)) else panic("a pick found nothing"))
-      if cells.count == unstable_cells { panic("a pick wasn't set") }
+      _ = clear_nth(edit cells, rng.below(unstable_cells))
     }
   })
 }
 
-type Rectangle { top: Int, rows: Int, left: Int, columns: Int }
-
-// Sets the even columns of each rectangle. A picked cell moves between its column and the next.
-fn time_rectangles(name: Str, row_width: Int, rectangles: [Rectangle], expected_sum: Int) {
+// The positions follow a fixed order, so the picked cells have a known sum.
+fn time_rectangles(name: Str, row_width: Int, rectangles: List<Rectangle>, expected_sum: Int) {
   var cells = CellSet(size), sum = 0
-  for area in rectangles {
-    for row in area.top..area.top + area.rows {
-      for column in area.left..area.left + area.columns by 2 { cells.set(row * row_width + column) }
-    }
-  }
-
+  Patch { row_width, spacing: 2, rectangles }.lay_in(edit cells)
   check_time("a million rounds, {name}", 2s, () => {
-    for round in 0..1_000_000 {
-      cell = cells.nth(1237 * round % unstable_cells) else panic("a pick found nothing")
-      cells.clear(cell)
-      cells.set(cell ^ 1)
-      sum += cell
-    }
+    for round in 0..1_000_000 { sum += topple(edit cells, 1237 * round % unstable_cells) }
   })
 
   if sum != expected_sum { panic("the picks add up to {sum}, and not {expected_sum}") }
 }
 
 fn time_tall_patches() {
-  trail = Rectangle { top: 128_000, rows: 120, left: 500, columns: 4 }
-  heap = Rectangle { top: 128_120, rows: 8, left: 500, columns: 940 }
+  trail = Rectangle { first_cell: 128_000 * 4096 + 500, rows: 120, columns: 2 }
+  heap = Rectangle { first_cell: 128_120 * 4096 + 500, rows: 8, columns: 470 }
   time_rectangles("a trail that ends in a heap", 4096, [trail, heap], 524_779_068_780_000)
 
-  tall = Rectangle { top: 128_000, rows: 125, left: 500, columns: 64 }
+  tall = Rectangle { first_cell: 128_000 * 4096 + 500, rows: 125, columns: 32 }
   time_rectangles("a rectangle in rows of 4,096", 4096, [tall], 524_542_483_500_000)
-  lower = Rectangle { ..tall, top: 131_072 }
+  lower = Rectangle { ..tall, first_cell: 131_072 * 4000 + 500 }
   time_rectangles("a rectangle in rows of 4,000", 4000, [lower], 524_536_531_500_000)
 }
 
-// One cell at a time is clear, so every answer is known.
 fn time_full() {
-  var rng = random.new(1), cells = CellSet(size)
-
-  // Blocks that come into use out of order lie out of order, which makes them slowest to scan.
-  for _ in 0..1_000_000 { cells.set(rng.below(size)) }
-  _ = cells.set_range(0, size)
+  var rng = random.new(1), cells = full_set(edit rng)
   check_time("100,000 picks, full", 5s, () => {
     for _ in 0..100_000 {
       (hole, position) = (rng.below(size), rng.below(size - 1))
-      cells.clear(hole)
-      if cells.nth(position) != position + Int(position >= hole) { panic("a pick was wrong") }
-      cells.set(hole)
+      pick_with_hole(edit cells, hole, position)
     }
   })
 
   check_time("100,000 counts, full", 5s, () => {
     for _ in 0..100_000 {
       (hole, low) = (rng.below(size), rng.below(size))
-      high = rng.between(low, size)
-      cells.clear(hole)
-      expected = high - low - Int(low <= hole < high)
-      if cells.count_range(low, high) != expected { panic("a count was wrong") }
-      cells.set(hole)
+      count_with_hole(edit cells, hole, low, high: rng.between(low, size))
     }
   })
 
   check_time("100,000 counts between the ends of regions, full", 5s, () => {
     for round in 0..100_000 {
-      low = 524_288 * (617 * round % 950) + 524_000
-      cells.clear(low)
-      if cells.count_range(low, low + 498_073_600) != 498_073_599 { panic("a count was wrong") }
-      cells.set(low)
+      low = region_cells * (617 * round % 950) + 524_000
+      count_with_hole(edit cells, hole: low, low, high: low + 950 * region_cells)
     }
   })
 }

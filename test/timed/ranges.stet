@@ -2,8 +2,7 @@
 import cellset { CellSet }
 import random
 import ./limit { check_time }
-
-const size = 1_000_000_000
+import ./workloads { size, unstable_cells }
 
 fn check(answer: Int?, expected: Int) {
   if answer != expected { panic("an answer should have been {expected}") }
@@ -27,8 +26,8 @@ fn time_sparse() {
   var rng = random.new(1), cells = CellSet(size)
   check_time("setting and clearing 4,000 scattered cells, 100 times", 5ms * 100, () => {
     for _ in 0..100 {
-      while cells.count < 4000 { cells.set(rng.below(size)) }
-      check(cells.clear_range(0, size), 4000)
+      while cells.count < unstable_cells { cells.set(rng.below(size)) }
+      check(cells.clear_range(0, size), unstable_cells)
     }
   })
 }

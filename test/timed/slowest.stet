@@ -4,9 +4,10 @@
 import cellset { CellSet }
 import random
 import ./limit { check_time, time_of }
+import ./workloads {
+  Patch, Rectangle, count_with_hole, full_set, pick_with_hole, size, topple, unstable_cells,
+}
 
-const size = 1_000_000_000
-const unstable_cells = 4000
 const draws = 600
 
 // Only the fastest of a load's tries counts, so that the machine's other work doesn't choose.
@@ -29,50 +30,33 @@ fn any_edge(edit rng: random.Rng) -> Int {
   min(cell.round_up(step), size) - any_scale(edit rng, 12)
 }
 
-// A patch is a stack of rectangles, so it can be a band, or have trails, heaps and necks.
-type Rectangle { rows: Int, columns: Int }
-
-// In each row, the set cells are `spacing` columns apart.
-type Patch { last_cell: Int, row_width: Int, spacing: Int, stack: List<Rectangle> }
-
+// A stack of rectangles that line up on the right, and that ends at an edge.
 fn any_patch(edit rng: random.Rng) -> Patch {
   row_width = if rng.chance(0.5) { 1 << rng.between(10, 14) } else { rng.between(1000, 16_000) }
   spacing = 1 << rng.between(1, 7)
-  var stack = List<Rectangle>(), left = unstable_cells
+  var shapes = List<(Int, Int)>(), left = unstable_cells, height = 0
   while left > 0 {
     columns = min(any_scale(edit rng, 11), min(left, row_width / spacing))
     rows = min(rng.between(1, 130), left / columns)
-    stack.push(Rectangle { rows, columns })
+    shapes.push((rows, columns))
     left -= rows * columns
+    height += rows
   }
 
-  rng.shuffle(edit stack)
-  last_cell = max(any_edge(edit rng), row_width * stack.sum(area => area.rows))
-  Patch { last_cell, row_width, spacing, stack }
+  rng.shuffle(edit shapes)
+  var rectangles = List<Rectangle>(), last_cell = max(any_edge(edit rng), row_width * height)
+  for (rows, columns) in shapes {
+    first_cell = last_cell - (rows - 1) * row_width - (columns - 1) * spacing
+    rectangles.push(Rectangle { first_cell, rows, columns })
+    last_cell -= rows * row_width
+  }
+
+  Patch { row_width, spacing, rectangles: rectangles.reversed() }
 }
 
-// The patch grows downward from its last cell. It only has even cells, so each can move up by one.
-fn Patch.lay_in(self, edit cells: CellSet) {
-  _ = cells.clear_range(0, size)
-  var row_end = @last_cell
-  for area in @stack {
-    for _ in 0..area.rows {
-      for column in 0..area.columns { cells.set((row_end - column * @spacing) & ~1) }
-      row_end -= @row_width
-    }
-  }
-
-  if cells.count != unstable_cells { panic("a patch has {cells.count} cells") }
-}
-
-fn topple(edit cells: CellSet, edit rng: random.Rng, rounds: Int) {
-  for _ in 0..rounds {
-    cell = cells.nth(rng.below(unstable_cells)) else panic("a pick found nothing")
-    cells.clear(cell)
-    cells.set(cell ^ 1)
-  }
-
-  if cells.count != unstable_cells { panic("a pick wasn't set") }
+fn topple_at_random(edit cells: CellSet, edit rng: random.Rng, rounds: Int) {
+  for _ in 0..rounds { _ = topple(edit cells, rng.below(unstable_cells)) }
+  if cells.count != unstable_cells { panic("a cell was lost") }
 }
 
 fn time_patches() {
@@ -80,14 +64,14 @@ fn time_patches() {
   patches = List.filled_by(draws, _ => any_patch(edit rng))
   worst = slowest(patches, patch => {
     patch.lay_in(edit cells)
-    time_of(() => topple(edit cells, edit rng, 1000))
+    time_of(() => topple_at_random(edit cells, edit rng, 1000))
   })
 
   worst.lay_in(edit cells)
-  shape = worst.stack.map(area => "{area.rows} by {area.columns}").join(", ")
+  shape = worst.rectangles.map(area => "{area.rows} by {area.columns}").join(", ")
   Console.print("rows of {worst.row_width}, cells {worst.spacing} apart: {shape}")
-  check_time("a million rounds, in that patch below {worst.last_cell}", 2s, () => {
-    topple(edit cells, edit rng, 1_000_000)
+  check_time("a million rounds, in that patch from {worst.rectangles[0].first_cell}", 2s, () => {
+    topple_at_random(edit cells, edit rng, 1_000_000)
   })
 }
 
@@ -100,9 +84,7 @@ fn moved(cell: Int, round: Int) -> Int {
 fn pick_near(edit cells: CellSet, cell: Int, rounds: Int) {
   for round in 0..rounds {
     hole = moved(cell, round)
-    cells.clear(hole)
-    if cells.nth(hole) != hole + 1 { panic("a pick was wrong") }
-    cells.set(hole)
+    pick_with_hole(edit cells, hole, position: hole)
   }
 }
 
@@ -110,19 +92,12 @@ fn count_between(edit cells: CellSet, ends: (Int, Int), rounds: Int) {
   for round in 0..rounds {
     (one, other) = (moved(ends.0, round), moved(ends.1, round))
     (low, high) = (min(one, other), max(one, other) + 1)
-    cells.clear(low)
-    if cells.count_range(low, high) != high - low - 1 { panic("a count was wrong") }
-    cells.set(low)
+    count_with_hole(edit cells, hole: low, low, high)
   }
 }
 
 fn time_full() {
-  var rng = random.new(1), cells = CellSet(size)
-
-  // Blocks that come into use out of order lie out of order, which makes them slowest to scan.
-  for _ in 0..1_000_000 { cells.set(rng.below(size)) }
-  _ = cells.set_range(0, size)
-
+  var rng = random.new(1), cells = full_set(edit rng)
   places = List.filled_by(draws, _ => any_edge(edit rng))
   place = slowest(places, cell => time_of(() => pick_near(edit cells, cell, 20)))
   check_time("100,000 picks, full, from {place}", 5s, () => pick_near(edit cells, place, 100_000))
