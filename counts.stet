@@ -63,6 +63,8 @@ pub inline fn Counts.add(
     )
   }
 
+  // test/upkeep.sh finds these two lines by their text, to time a copy without them. If you change
+  // them or add a third, change that script too.
   if edit @regions.get(cell >> region_shift) is some(count) { count = u32(Int(count) + change) }
   if edit @districts.get(cell >> district_shift) is some(count) { count = u32(Int(count) + change) }
 }

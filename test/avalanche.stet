@@ -2,6 +2,7 @@
 // for. Walks over the set cells take turns with an even mix of all five calls.
 import cellset { CellSet }
 import random
+import ./answers { hash_with }
 
 const width = 32_000
 const size = 1_000_000_000
@@ -53,9 +54,7 @@ fn Avalanche.probe_cell(edit self) -> Int {
   @tracked[@rng.below(tracked_cells)] + (@rng.below(3) - 1) * width + @rng.below(9) - 4
 }
 
-fn Avalanche.note(edit self, answer: Int) {
-  @hash = (@hash.rotate_left(5) ^ u64.wrap(answer)) *% 0x9e37_79b9_7f4a_7c15
-}
+fn Avalanche.note(edit self, answer: Int) { @hash = hash_with(@hash, answer) }
 
 // Clears each cell that it meets, tests its four neighbors, and sets one of them. Returns the
 // number of operations.

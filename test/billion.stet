@@ -2,6 +2,7 @@
 // list. It's also the package's benchmark.
 import cellset { CellSet }
 import random
+import ./answers { hash_with }
 
 const size = 1_000_000_000
 const operations = 10_000_000
@@ -42,7 +43,7 @@ fn apply_plainly(edit members: List<Int>, operation: Operation, cell: Int) -> In
 pub fn exercise(wanted: Int, perform: fn(Operation, Int) -> Int?) -> u64 {
   var rng = random.new(1), hash = u64(0), done = 0
   var recent = List.filled_by(unstable_cells, _ => rng.below(size))
-  for cell in recent { hash = mix(hash, perform(:set, cell)) }
+  for cell in recent { hash = hash_with(hash, perform(:set, cell) else -1) }
   while done < wanted {
     // Half of the cells are anywhere, and half are near a set one, as an avalanche's would be.
     near = recent[rng.below(unstable_cells)] + rng.between(-8, 8)
@@ -50,19 +51,15 @@ pub fn exercise(wanted: Int, perform: fn(Operation, Int) -> Int?) -> u64 {
     operation = [Operation.set, :has, :next, :previous][rng.below(4)]
     if operation is :set {
       replaced = replace(edit recent[rng.below(unstable_cells)], cell)
-      hash = mix(hash, perform(:clear, replaced))
+      hash = hash_with(hash, perform(:clear, replaced) else -1)
       done += 1
     }
 
-    hash = mix(hash, perform(operation, cell))
+    hash = hash_with(hash, perform(operation, cell) else -1)
     done += 1
   }
 
   hash
-}
-
-fn mix(hash: u64, answer: Int?) -> u64 {
-  (hash.rotate_left(5) ^ u64.wrap(answer else -1)) *% 0x9e37_79b9_7f4a_7c15
 }
 
 fn main() -> u8 {

@@ -13,12 +13,12 @@ if [ $(($(wc -l < counts.stet) - $(wc -l < "$copy/counts.stet"))) -ne 2 ]; then
 fi
 
 for flag in "" --no-avx512; do
-  stet build test/timed/brief.stet $flag -o tmp/brief
-  (cd "$copy" && stet build test/timed/brief.stet $flag -o tmp/brief)
+  stet build test/timed/upkeep.stet $flag -o tmp/upkeep
+  (cd "$copy" && stet build test/timed/upkeep.stet $flag -o tmp/upkeep)
   for load in avalanche billion; do
     for _ in $(seq 41); do
-      with=$(tmp/brief $load)
-      without=$("$copy/tmp/brief" $load)
+      with=$(tmp/upkeep $load)
+      without=$("$copy/tmp/upkeep" $load)
       [ "${with#* }" = "${without#* }" ] || { echo "the answers differ" >&2; exit 1; }
       echo $((100 * ${with% *} / ${without% *}))
     done > "$copy/percents"

@@ -1,4 +1,5 @@
-// The limits in this folder are for optimized builds, so only test/optimized.sh runs its programs.
+// The programs in this folder only keep to their limits in an optimized build, so scripts build and
+// run them. test/upkeep.sh runs upkeep.stet, and test/optimized.sh runs the others.
 
 // Prints how long the work took, and panics unless that's under the limit.
 pub fn check_time(name: Str, limit: Duration, work: fn()) {

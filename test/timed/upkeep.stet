@@ -1,5 +1,5 @@
-// Runs the start of avalanche.stet's load or billion.stet's, for test/upkeep.sh. It prints the
-// microseconds that took, and the hash of the answers.
+// Times the start of avalanche.stet's load or billion.stet's, so that test/upkeep.sh can find what
+// keeping the counts costs. It prints the microseconds that took, and the hash of the answers.
 import cellset { CellSet }
 import ../avalanche { Avalanche }
 import ../billion { apply, exercise }
