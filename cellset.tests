@@ -25,20 +25,14 @@ test "no number outside the range is set" {
 
 // Cells 100 to 127 have bits in the bitmap's last word, and 128 would land in the summary.
 test "a cell outside the range can't be set or cleared" {
-  sim.allow_panics(1)
   cell = each(-1, 100, 127, 128)
   is_setting = each(true, false)
-  is_packed = each(false, true)
-  expect tasks.isolated(() => {
-    var cells = if is_packed { packed_set(100) } else { CellSet(100) }
-    if is_setting { cells.set(cell) } else { cells.clear(cell) }
-  }) fails tasks.StopReport { .. }
+  expect_refusal(100, cells => if is_setting { cells.set(cell) } else { cells.clear(cell) })
 }
 
 test "a size that's negative or above 2^56 is refused" {
-  sim.allow_panics(1)
   size: Int = each(-1, (1 << 56) + 1)
-  expect tasks.isolated(() => CellSet(size).size) fails tasks.StopReport { .. }
+  expect_panic(() => { _ = CellSet(size) })
 }
 
 test "a copy stays as it was when the original changes" {
@@ -302,14 +296,11 @@ test "an empty range changes nothing" {
 }
 
 test "a range that's backward or reaches outside the set can't be set or cleared" {
-  sim.allow_panics(1)
   (low, high) = each((-1, 5), (0, 131), (9, 8), (131, 131))
   is_setting = each(true, false)
-  is_packed = each(false, true)
-  expect tasks.isolated(() => {
-    var cells = if is_packed { packed_set(130) } else { CellSet(130) }
-    if is_setting { cells.set_range(low, high) } else { cells.clear_range(low, high) }
-  }) fails tasks.StopReport { .. }
+  expect_refusal(130, cells => {
+    _ = if is_setting { cells.set_range(low, high) } else { cells.clear_range(low, high) }
+  })
 }
 
 test "a range can cross from one section to the next" {
@@ -434,7 +425,7 @@ test "a pattern's 0s clear cells of a full set" {
 test "a pattern can't be written from outside the set" {
   (size, start) =
     each((200, -1), (200, 200), (0, 0), (200, Int.min_value()), (200, Int.max_value()))
-  expect_refusal(size, start, 0)
+  expect_refusal(size, cells => { _ = cells.write_pattern(start, 0) })
 }
 
 test "a pattern can overhang the set's end with 0s" {
@@ -451,24 +442,14 @@ test "a pattern can overhang the set's end with 0s" {
 // It couldn't be read back. Cells 200 to 255 have bits in the bitmap's last word, and 256 hasn't.
 test "a pattern with a 1 past the set's end can't be written" {
   (start, place) = each((137, 63), (192, 8), (199, 1), (199, 57), (199, 63))
-  expect_refusal(200, start, 1 | bit(place))
+  pattern = bit(place) | each(u64(0), u64(1))  // The start's own cell may be set or not.
+  expect_refusal(200, cells => { _ = cells.write_pattern(start, pattern) })
 }
 
 test "the last eight cells take a pattern of eight bits, and the last cell a pattern of one" {
   var cells = any_empty_set(200)
   expect cells.write_pattern(192, 0xff) == 8 and cells.read_pattern(192) == 0xff
   expect cells.write_pattern(199, 0) == 1 and cells.last() == 198
-  (start, pattern) = each((192, u64(0x100)), (199, u64(2)))
-  expect_refusal(200, start, pattern)
-}
-
-fn expect_refusal(size: Size, start: Int, pattern: u64) {
-  sim.allow_panics(1)
-  is_packed = each(false, true)
-  expect tasks.isolated(() => {
-    var cells = if is_packed { packed_set(size) } else { CellSet(size) }
-    cells.write_pattern(start, pattern)
-  }) fails tasks.StopReport { .. }
 }
 
 test "a pattern can cross from one section to the next" {
@@ -625,6 +606,20 @@ fn CellSet.words(self) -> List<u64> {
       bitmap + summaries + blocks.in_use.words
     }
   }
+}
+
+// An empty set of this size has to refuse the call, in either layout.
+fn expect_refusal(size: Size, call: concurrent fn(edit CellSet)) {
+  empty = any_empty_set(size)
+  expect_panic(() => {
+    var cells = copy empty
+    call(edit cells)
+  })
+}
+
+fn expect_panic(call: concurrent fn()) {
+  sim.allow_panics(1)
+  expect tasks.isolated(call) fails tasks.StopReport { .. }
 }
 
 fn set_of(size: Size, members: [Int]) -> CellSet {
