@@ -686,7 +686,7 @@ fn Model.words(self, min_levels: Int) -> List<u64> {
   }
 }
 
-// A cell is picked by its place in a word of each level. With so few places, cells often share a
+// A cell is drawn by its place in a word of each level. With so few places, cells often share a
 // word at some level, and often lie at a word's edge.
 table Place | offset: Int {
   lowest    | 0
@@ -695,21 +695,21 @@ table Place | offset: Int {
   highest   | 63
 }
 
-type Pick { places: [Place; 5], is_from_end: Bool }
+type DrawnCell { places: [Place; 5], is_from_end: Bool }
 
-fn Pick.cell(self, size: Size) -> Int {
+fn DrawnCell.cell(self, size: Size) -> Int {
   var number = 0
   for place in @places { number = number * 64 + place.offset }
   if @is_from_end { size - 1 - number % size } else { number % size }
 }
 
 type Step =
-  | set(Pick)
-  | clear(Pick)
+  | set(DrawnCell)
+  | clear(DrawnCell)
   | clear_member(u8)
-  | set_run(Pick, u8)
-  | clear_range(Pick, Pick)
-  | write_pattern(Pick, u64)
+  | set_run(DrawnCell, u8)
+  | clear_range(DrawnCell, DrawnCell)
+  | write_pattern(DrawnCell, u64)
 
 // Takes the steps in a set and in the model, and compares the two after each.
 fn follow(take empty: CellSet, steps: [Step]) {
@@ -717,8 +717,8 @@ fn follow(take empty: CellSet, steps: [Step]) {
   var cells = empty, model = Model { size }
   for step in steps {
     cell = match step {
-      :set(pick) | :clear(pick) | :set_run(pick, _) | :clear_range(pick, _) => pick.cell(size)
-      :write_pattern(pick, _) => pick.cell(size)
+      :set(drawn) | :clear(drawn) | :set_run(drawn, _) => drawn.cell(size)
+      :clear_range(drawn, _) | :write_pattern(drawn, _) => drawn.cell(size)
       :clear_member(n) => {
         if model.members.is_empty() { continue }
         model.members.keys()[Int(n) % model.members.size]
@@ -742,9 +742,9 @@ fn follow(take empty: CellSet, steps: [Step]) {
         (low, high) = (min(cell, other.cell(size)), max(cell, other.cell(size)) + 1)
         expect cells.clear_range(low, high) == model.clear_range(low, high)
       }
-      :write_pattern(_, drawn) => {
+      :write_pattern(_, unmasked) => {
         // A 1 past the end is refused, which has a test of its own.
-        pattern = drawn & pattern_of(cell, other => other < size)
+        pattern = unmasked & pattern_of(cell, other => other < size)
         expect cells.write_pattern(cell, pattern) == model.write_pattern(cell, pattern)
       }
     }
@@ -792,39 +792,40 @@ test "a packed set agrees with the model" {
   follow_at_random(packed_set(each(4097, 262_145, max_flat_size + 1)))
 }
 
+// A run or a pattern sets so many cells that single steps would rarely empty a word after it. So
+// the set first gets single steps while it's sparse, and then steps of every kind.
 fn follow_at_random(take empty: CellSet) {
   var rng = random.new(u64(empty.size))
-  steps = List.filled_by(600, _ => random_step(edit rng))
-  range_steps = List.filled_by(100, _ => random_range_step(edit rng))
-  follow(empty, steps + range_steps + List.filled_by(50, _ => random_pattern_step(edit rng)))
+  sparse = List.filled_by(600, _ => random_single_step(edit rng))
+  follow(empty, sparse + List.filled_by(250, _ => random_step(edit rng)))
+}
+
+fn random_step(edit rng: random.Rng) -> Step {
+  match rng.below(5) {
+    0 => :set_run(random_cell(edit rng), u8(rng.below(256)))
+    1 => :clear_range(random_cell(edit rng), random_cell(edit rng))
+    2 => :write_pattern(random_cell(edit rng), random_pattern(edit rng))
+    else => random_single_step(edit rng)
+  }
 }
 
 // Clearing is as likely as setting, so words at every level keep filling and emptying.
-fn random_step(edit rng: random.Rng) -> Step {
-  pick = random_pick(edit rng)
+fn random_single_step(edit rng: random.Rng) -> Step {
+  drawn = random_cell(edit rng)
   match rng.below(5) {
-    0 | 1 => :set(pick)
-    2 => :clear(pick)
+    0 | 1 => :set(drawn)
+    2 => :clear(drawn)
     else => :clear_member(u8(rng.below(256)))
   }
 }
 
-fn random_range_step(edit rng: random.Rng) -> Step {
-  match rng.below(4) {
-    0 => :set_run(random_pick(edit rng), u8(rng.below(256)))
-    1 => :clear_range(random_pick(edit rng), random_pick(edit rng))
-    else => random_step(edit rng)
-  }
-}
-
-fn random_pattern_step(edit rng: random.Rng) -> Step {
+fn random_pattern(edit rng: random.Rng) -> u64 {
   chance = [0.0, 0.05, 0.5][rng.below(3)]
-  pattern = pattern_of(0, _ => rng.chance(chance))
-  :write_pattern(random_pick(edit rng), pattern)
+  pattern_of(0, _ => rng.chance(chance))
 }
 
-fn random_pick(edit rng: random.Rng) -> Pick {
-  var pick = Pick { places: [:lowest; 5], is_from_end: rng.chance(0.5) }
-  for edit place in pick.places { place = Place.all[rng.below(Place.all.size)] }
-  pick
+fn random_cell(edit rng: random.Rng) -> DrawnCell {
+  var drawn = DrawnCell { places: [:lowest; 5], is_from_end: rng.chance(0.5) }
+  for edit place in drawn.places { place = Place.all[rng.below(Place.all.size)] }
+  drawn
 }
