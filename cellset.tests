@@ -1,7 +1,82 @@
+// The helpers that several sections use come first, and any other is beside its tests. The sections
+// are on single cells, searches, picks and counts, ranges, patterns, walks and memory. The last
+// compares the set with the plain version in model.tests.
+
 import random
 import sim
 import tasks
 import ./blocks { Blocks }
+import ./model { Model, pattern_of }
+
+// ---- Helpers that several sections use ----
+
+// The test runs once with the layout that callers get, and once packed.
+fn any_empty_set(size: Size) -> CellSet {
+  if each(false, true) { packed_set(size) } else { CellSet(size) }
+}
+
+fn set_of(size: Size, members: [Int]) -> CellSet {
+  var cells = any_empty_set(size)
+  for cell in members { cells.set(cell) }
+  cells
+}
+
+// Only large sets are packed, but a small one is much quicker to check in full.
+fn packed_set(size: Size) -> CellSet {
+  CellSet { size, count: 0, bitmap: :packed(Blocks(size)), counts: Counts(size) }
+}
+
+// An empty set of this size has to refuse the call, in either layout.
+fn expect_refusal(size: Size, call: concurrent fn(edit CellSet)) {
+  empty = any_empty_set(size)
+  expect_panic(() => {
+    var cells = copy empty
+    call(edit cells)
+  })
+}
+
+fn expect_panic(call: concurrent fn()) {
+  sim.allow_panics(1)
+  expect tasks.isolated(call) fails tasks.StopReport { .. }
+}
+
+// Every level, end to end, with a packed set's blocks put back in order.
+fn CellSet.words(self) -> List<u64> {
+  match @bitmap {
+    :flat(layers) => layers.words
+    :packed(blocks) => {
+      var bitmap = List.filled(blocks.words.size, u64(0))
+      var summaries = List.filled(blocks.summaries.size, u64(0))
+      for block, offset in blocks.directory {
+        if not blocks.in_use.has(block) { continue }
+        slot = block / 65_536 * 65_536 + Int(offset)
+        summaries[block] = blocks.summaries[slot]
+        bitmap[64 * block..64 * block + 64].copy_from(blocks.words[64 * slot..64 * slot + 64])
+      }
+
+      expect bitmap[(@size + 63) / 64..].all(word => word == 0)
+      bitmap.truncate((@size + 63) / 64)
+      bitmap + summaries + blocks.in_use.words
+    }
+  }
+}
+
+const region_cells = 1 << 19
+const district_cells = 1 << 25
+
+// The cells on each side of every region's start, and the set's last cell, in order.
+fn region_edges(size: Size) -> List<Int> {
+  var edges: List<Int> = [size - 1]
+  for start in 0..=size by region_cells { edges.extend([start - 1, start, start + 1]) }
+  Set.of(edges.filter(cell => 0 <= cell < size)).keys().sorted()
+}
+
+// ---- Making a set, and single cells ----
+
+test "a size that's negative or above 2^56 is refused" {
+  size: Int = each(-1, (1 << 56) + 1)
+  expect_panic(() => { _ = CellSet(size) })
+}
 
 test "a cell stays as it was last left" {
   var cells = any_empty_set(100)
@@ -28,11 +103,6 @@ test "a cell outside the range can't be set or cleared" {
   cell = each(-1, 100, 127, 128)
   is_setting = each(true, false)
   expect_refusal(100, cells => if is_setting { cells.set(cell) } else { cells.clear(cell) })
-}
-
-test "a size that's negative or above 2^56 is refused" {
-  size: Int = each(-1, (1 << 56) + 1)
-  expect_panic(() => { _ = CellSet(size) })
 }
 
 test "a copy stays as it was when the original changes" {
@@ -66,6 +136,8 @@ test "a summary bit stays set until the last cell beneath it is cleared" {
   cells.clear(65)
   expect cells.words() == [0, 0, 0b10, 0b100]
 }
+
+// ---- Searches ----
 
 test "a search passes over the cell that it starts from" {
   cells = set_of(1000, [3, 64, 999])
@@ -147,37 +219,7 @@ test "a search, a count and a pick at every cell agree with a plain scan" {
   expect cells.first() == seen
 }
 
-test "a walk meets cells that are set ahead of it, and not those that are cleared" {
-  var cells = set_of(10_000, [10, 11, 5000]), met = List<Int>(), at = cells.first()
-  while at is some(cell) {
-    met.push(cell)
-    cells.clear(cell)
-    if cell == 10 {
-      for added in [9, 12, 9999] { cells.set(added) }
-      for removed in [11, 5000] { cells.clear(removed) }
-    }
-
-    at = cells.next_after(cell)
-  }
-
-  expect met == [10, 12, 9999] and cells.first() == 9 and cells.count == 1
-}
-
-test "a downward walk meets cells that are set below it, and not those that are cleared" {
-  var cells = set_of(10_000, [10, 5000, 9000]), met = List<Int>(), at = cells.last()
-  while at is some(cell) {
-    met.push(cell)
-    cells.clear(cell)
-    if cell == 9000 {
-      for added in [9999, 4096] { cells.set(added) }
-      cells.clear(5000)
-    }
-
-    at = cells.previous_before(cell)
-  }
-
-  expect met == [9000, 4096, 10] and cells.count == 1 and cells.has(9999)
-}
+// ---- Picks and counts ----
 
 test "a count includes the low end of its range and not the high one, and takes any numbers" {
   cells = set_of(130, [0, 63, 64, 129])
@@ -230,19 +272,9 @@ test "a pick finds its cell in a tall patch" {
   expect cells.nth(1237) == picked
 }
 
-const region_cells = 1 << 19
-const district_cells = 1 << 25
-
 // These are on each side of the sizes at which another region or district gets a count.
 fn any_counted_size() -> Size {
   each(region_cells, 3 * region_cells, district_cells, 2 * district_cells) + each(-1, 0, 1)
-}
-
-// The cells on each side of every region's start, and the set's last cell, in order.
-fn region_edges(size: Size) -> List<Int> {
-  var edges: List<Int> = [size - 1]
-  for start in 0..=size by region_cells { edges.extend([start - 1, start, start + 1]) }
-  Set.of(edges.filter(cell => 0 <= cell < size)).keys().sorted()
 }
 
 test "cells at the edges of regions are picked and counted on the right side" {
@@ -274,6 +306,8 @@ test "picks and counts are right all through a region, wherever most of its cell
     expect cells.count_range(cell + 1, size) == members.size - 1 - position
   }
 }
+
+// ---- Ranges ----
 
 test "setting or clearing a range returns how many cells it changed" {
   var cells = set_of(130, [0, 63, 64, 129])
@@ -311,21 +345,6 @@ test "a range can cross from one section to the next" {
   expect cells.nth(4457) == 268_435_456 and cells.nth(9001) == 999_999_999
   expect cells.clear_range(268_431_001, 268_439_999) == 8998
   expect cells.count == 4 and cells.next_after(268_431_000) == 268_439_999
-}
-
-test "a walk meets ranges that are set ahead of it, and not those that are cleared" {
-  var cells = set_of(10_000, [10, 5000, 9000]), met = List<Int>(), at = cells.first()
-  while at is some(cell) {
-    met.push(cell)
-    if cell == 10 {
-      expect cells.clear_range(4096, 8192) == 1
-      expect cells.set_range(0, 3) == 3 and cells.set_range(9998, 10_000) == 2
-    }
-
-    at = cells.next_after(cell)
-  }
-
-  expect met == [10, 9000, 9998, 9999] and cells.nth(3) == 10
 }
 
 test "in a full set, each cell's position is its number" {
@@ -369,6 +388,8 @@ test "changing a range leaves a set as changing its cells one at a time does" {
 fn rough_edge(edit rng: random.Rng, cell: Int) -> Int {
   cell - cell % [1, 1, 1, 1, 64, 4096][rng.below(6)]
 }
+
+// ---- Patterns ----
 
 test "a pattern's lowest bit is the cell that it starts from, which can be any number" {
   cells = set_of(200, [0, 63, 64, 129])
@@ -471,17 +492,6 @@ test "a range and a pattern can meet at a large set's end" {
   expect cells.read_pattern(999_999_998) == 1
 }
 
-test "a walk meets a pattern's cells that are set ahead of it, and not those that are cleared" {
-  var cells = set_of(10_000, [10, 20, 9000]), met = List<Int>(), at = cells.first()
-  while at is some(cell) {
-    met.push(cell)
-    if cell == 10 { expect cells.write_pattern(5, 0x8000_0000_0000_0001) == 4 }
-    at = cells.next_after(cell)
-  }
-
-  expect met == [10, 68, 9000] and cells.first() == 5
-}
-
 test "a pattern that moves a block's only cell to its neighbor takes no second slot" {
   (from, to) = each((0, 1), (1, 0))
   var cells = packed_set(2 * 4096)
@@ -518,14 +528,67 @@ test "writing a pattern leaves a set as changing its cells one at a time does" {
   expect whole.words() == single.words()
 }
 
-fn pattern_of(start: Int, is_set: fn(Int) -> Bool) -> u64 {
-  var pattern = u64(0)
-  for place in 0..64 {
-    if is_set(start + place) { pattern += u64(2).pow(place) }
+// ---- Walks that change cells ----
+
+test "a walk meets cells that are set ahead of it, and not those that are cleared" {
+  var cells = set_of(10_000, [10, 11, 5000]), met = List<Int>(), at = cells.first()
+  while at is some(cell) {
+    met.push(cell)
+    cells.clear(cell)
+    if cell == 10 {
+      for added in [9, 12, 9999] { cells.set(added) }
+      for removed in [11, 5000] { cells.clear(removed) }
+    }
+
+    at = cells.next_after(cell)
   }
 
-  pattern
+  expect met == [10, 12, 9999] and cells.first() == 9 and cells.count == 1
 }
+
+test "a downward walk meets cells that are set below it, and not those that are cleared" {
+  var cells = set_of(10_000, [10, 5000, 9000]), met = List<Int>(), at = cells.last()
+  while at is some(cell) {
+    met.push(cell)
+    cells.clear(cell)
+    if cell == 9000 {
+      for added in [9999, 4096] { cells.set(added) }
+      cells.clear(5000)
+    }
+
+    at = cells.previous_before(cell)
+  }
+
+  expect met == [9000, 4096, 10] and cells.count == 1 and cells.has(9999)
+}
+
+test "a walk meets ranges that are set ahead of it, and not those that are cleared" {
+  var cells = set_of(10_000, [10, 5000, 9000]), met = List<Int>(), at = cells.first()
+  while at is some(cell) {
+    met.push(cell)
+    if cell == 10 {
+      expect cells.clear_range(4096, 8192) == 1
+      expect cells.set_range(0, 3) == 3 and cells.set_range(9998, 10_000) == 2
+    }
+
+    at = cells.next_after(cell)
+  }
+
+  expect met == [10, 9000, 9998, 9999] and cells.nth(3) == 10
+}
+
+test "a walk meets a pattern's cells that are set ahead of it, and not those that are cleared" {
+  var cells = set_of(10_000, [10, 20, 9000]), met = List<Int>(), at = cells.first()
+  while at is some(cell) {
+    met.push(cell)
+    if cell == 10 { expect cells.write_pattern(5, 0x8000_0000_0000_0001) == 4 }
+    at = cells.next_after(cell)
+  }
+
+  expect met == [10, 68, 9000] and cells.first() == 5
+}
+
+// ---- Memory ----
 
 test "the bitmap and its summaries are whole words" {
   (size, bytes) = each((0, (0, 0)), (1, (8, 8)), (65, (16, 8)), (4096, (512, 8)), (4097, (520, 24)))
@@ -577,114 +640,7 @@ test "packing doesn't change the size of the summaries" {
   expect cells.summary_bytes() == 8 * (244_141 + 3815 + 60 + 1)
 }
 
-// Only large sets are packed, but a small one is much quicker to check in full.
-fn packed_set(size: Size) -> CellSet {
-  CellSet { size, count: 0, bitmap: :packed(Blocks(size)), counts: Counts(size) }
-}
-
-// The test runs once with the layout that callers get, and once packed.
-fn any_empty_set(size: Size) -> CellSet {
-  if each(false, true) { packed_set(size) } else { CellSet(size) }
-}
-
-// Every level, end to end, with a packed set's blocks put back in order.
-fn CellSet.words(self) -> List<u64> {
-  match @bitmap {
-    :flat(layers) => layers.words
-    :packed(blocks) => {
-      var bitmap = List.filled(blocks.words.size, u64(0))
-      var summaries = List.filled(blocks.summaries.size, u64(0))
-      for block, offset in blocks.directory {
-        if not blocks.in_use.has(block) { continue }
-        slot = block / 65_536 * 65_536 + Int(offset)
-        summaries[block] = blocks.summaries[slot]
-        bitmap[64 * block..64 * block + 64].copy_from(blocks.words[64 * slot..64 * slot + 64])
-      }
-
-      expect bitmap[(@size + 63) / 64..].all(word => word == 0)
-      bitmap.truncate((@size + 63) / 64)
-      bitmap + summaries + blocks.in_use.words
-    }
-  }
-}
-
-// An empty set of this size has to refuse the call, in either layout.
-fn expect_refusal(size: Size, call: concurrent fn(edit CellSet)) {
-  empty = any_empty_set(size)
-  expect_panic(() => {
-    var cells = copy empty
-    call(edit cells)
-  })
-}
-
-fn expect_panic(call: concurrent fn()) {
-  sim.allow_panics(1)
-  expect tasks.isolated(call) fails tasks.StopReport { .. }
-}
-
-fn set_of(size: Size, members: [Int]) -> CellSet {
-  var cells = any_empty_set(size)
-  for cell in members { cells.set(cell) }
-  cells
-}
-
-// The plain version, which is written from the requirements and calls nothing of the package's.
-type Model { size: Size, members: Set<Int> = Set() }
-
-fn Model.next_after(self, cell: Int) -> Int? { @members.keys().filter(other => other > cell).min() }
-
-fn Model.previous_before(self, cell: Int) -> Int? {
-  @members.keys().filter(other => other < cell).max()
-}
-
-fn Model.nth(self, position: Int) -> Int? { @members.keys().sorted().get(position) }
-
-fn Model.count_range(self, low: Int, high: Int) -> Int {
-  @members.count(cell => low <= cell < high)
-}
-
-fn Model.set_range(edit self, low: Int, high: Int) -> Int {
-  changed = high - low - @count_range(low, high)
-  for cell in low..high { @members.add(cell) }
-  changed
-}
-
-fn Model.clear_range(edit self, low: Int, high: Int) -> Int {
-  changed = @count_range(low, high)
-  @members.retain(cell => not low <= cell < high)
-  changed
-}
-
-fn Model.read_pattern(self, start: Int) -> u64 { pattern_of(start, cell => @members.has(cell)) }
-
-fn Model.write_pattern(edit self, start: Int, pattern: u64) -> Int {
-  var changed = 0
-  for cell in start..start + 64 {
-    is_setting = pattern / u64(2).pow(cell - start) % 2 == 1
-    changed += Int(@members.has(cell) != is_setting)
-    if is_setting { @members.add(cell) } else { _ = @members.swap_remove(cell) }
-  }
-
-  changed
-}
-
-// Builds every level from scratch.
-fn Model.words(self, min_levels: Int) -> List<u64> {
-  var level = List.filled((@size + 63) / 64, u64(0))
-  for cell in @members { level[cell / 64] += u64(2).pow(cell % 64) }
-  var all = copy level, levels = 1
-  loop {
-    var summary = List.filled((level.size + 63) / 64, u64(0))
-    for index, word in level {
-      if word != 0 { summary[index / 64] += u64(2).pow(index % 64) }
-    }
-
-    all.extend(summary)
-    levels += 1
-    if summary.size <= 1 and levels >= min_levels { return all }
-    level = summary
-  }
-}
+// ---- Generated steps, compared with the model ----
 
 // A cell is drawn by its place in a word of each level. With so few places, cells often share a
 // word at some level, and often lie at a word's edge.
