@@ -2,8 +2,8 @@
 
 part proofs/bitmap
 
-import ./bits { count_bits, count_bits_below, nth_bit }
-import ./blocks { Blocks, block_cells, block_shift }
+import ./bits { block_cells, block_shift, count_bits, count_bits_below, nth_bit }
+import ./blocks { Blocks }
 import ./layers { Layers }
 
 // A count asks for its words this many blocks before it needs them.

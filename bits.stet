@@ -8,6 +8,10 @@ part proofs/bits
 pub const word_shift = 6
 pub const place_mask = 63
 
+// A block is the 64 words beneath one summary word. It means the same in both layouts.
+pub const block_shift = 2 * word_shift
+pub const block_cells = 1 << block_shift
+
 pub fn bit(position: Size) -> u64 { u64(1) << (position & place_mask) }
 
 // In a sparse set it's hard to predict whether a word is empty. These two let the answer choose

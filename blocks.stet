@@ -1,7 +1,7 @@
 // A large bitmap whose nonzero parts are packed together in memory, so that a sparse one fits in
 // the cache, and the system never has to supply the rest of its pages.
 //
-// A block is 64 words of the bitmap, with the summary word above them. There's a slot for every
+// A slot stores a block's 64 words, and the summary word above them. There's a slot for every
 // block, but a block only holds one while any of its cells is set. It takes the slot that was freed
 // last, which is probably still in the cache, and only takes a fresh one if none was freed.
 //
@@ -12,13 +12,11 @@
 part proofs/blocks
 
 import ./bits {
-  all_bits_if, bit, bit_if, bits_above, bits_below, count_bits_beneath, highest_position,
-  lowest_position, place_mask, word_shift,
+  all_bits_if, bit, bit_if, bits_above, bits_below, block_cells, block_shift, count_bits_beneath,
+  highest_position, lowest_position, place_mask, word_shift,
 }
 import ./layers { Layers }
 
-pub const block_shift = 2 * word_shift
-pub const block_cells = 1 << block_shift
 const section_shift = 16
 const section_mask = (1 << section_shift) - 1
 

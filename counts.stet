@@ -8,7 +8,7 @@
 // in between. Whatever a patch's shape, at most half of the picks then pass over any one block.
 
 import ./bitmap { Bitmap, counts_rise }
-import ./blocks { block_shift }
+import ./bits { block_shift }
 
 // With smaller regions, the smallest packed set would add more than two percent to its bitmap.
 const region_shift = 19

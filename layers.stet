@@ -1,9 +1,9 @@
 // A bitmap with summaries above it, up to a single word.
 //
 // Level 0 is the bitmap. Each level above it has one bit for each word of the level below, which is
-// set exactly when that word is nonzero. The 64 words beneath one word of level 1 are a group.
+// set exactly when that word is nonzero. The 64 words beneath one word of level 1 are a block.
 //
-// The lowest two levels are written out. The loops over the rest only run when a whole group is
+// The lowest two levels are written out. The loops over the rest only run when a whole block is
 // empty, so they have functions of their own.
 
 part proofs/layers
@@ -95,23 +95,23 @@ pub inline fn Layers.set_bits(edit self, index: Size, mask: u64) -> u64 {
   @words[index] = word | mask
   proof writing_the_bitmap(old @words, @words, @starts, @levels, index)
   spec before = @words
-  group = index >> word_shift
-  edit summary = @words[@starts[1] + group]
-  was_group_in_use = summary != 0
+  block = index >> word_shift
+  edit summary = @words[@starts[1] + block]
+  was_block_in_use = summary != 0
   summary |= bit(index)
   proof writing_a_bit(before, @words, @starts, @levels, 1, index, true)
-  if not was_group_in_use { mark_in_use(edit @words, @starts, @levels, group) }
+  if not was_block_in_use { mark_in_use(edit @words, @starts, @levels, block) }
   mask & ~word
 }
 
 // This and mark_empty aren't methods, since the summaries aren't exact until they return.
-fn mark_in_use(edit words: [u64], starts: Starts, levels: Levels, group: Size) {
-  proved require is_laid_out(starts, levels, words.size) and group < word_count(starts, 1)
-  proved require is_exact_except(words, starts, levels, 2, group)
-  proved require word_at(words, starts, 1, group) != 0
+fn mark_in_use(edit words: [u64], starts: Starts, levels: Levels, block: Size) {
+  proved require is_laid_out(starts, levels, words.size) and block < word_count(starts, 1)
+  proved require is_exact_except(words, starts, levels, 2, block)
+  proved require word_at(words, starts, 1, block) != 0
   claim is_exact(words, starts, levels) and has_same_bitmap(old words, words, starts)
 
-  var position = group
+  var position = block
   for level in 2..levels {
     invariant position < word_count(starts, level - 1)
 
@@ -152,22 +152,22 @@ pub inline fn Layers.clear_bits(edit self, index: Size, mask: u64) -> u64 {
   @words[index] = rest
   proof writing_the_bitmap(old @words, @words, @starts, @levels, index)
   spec before = @words
-  group = index >> word_shift
-  edit summary = @words[@starts[1] + group]
+  block = index >> word_shift
+  edit summary = @words[@starts[1] + block]
   summary &= ~bit_if(rest == 0, index)
-  is_group_empty = summary == 0
+  is_block_empty = summary == 0
   proof writing_a_bit(before, @words, @starts, @levels, 1, index, rest != 0)
-  if is_group_empty { mark_empty(edit @words, @starts, @levels, group) }
+  if is_block_empty { mark_empty(edit @words, @starts, @levels, block) }
   mask & word
 }
 
-fn mark_empty(edit words: [u64], starts: Starts, levels: Levels, group: Size) {
-  proved require is_laid_out(starts, levels, words.size) and group < word_count(starts, 1)
-  proved require is_exact_except(words, starts, levels, 2, group)
-  proved require word_at(words, starts, 1, group) == 0
+fn mark_empty(edit words: [u64], starts: Starts, levels: Levels, block: Size) {
+  proved require is_laid_out(starts, levels, words.size) and block < word_count(starts, 1)
+  proved require is_exact_except(words, starts, levels, 2, block)
+  proved require word_at(words, starts, 1, block) == 0
   claim is_exact(words, starts, levels) and has_same_bitmap(old words, words, starts)
 
-  var position = group
+  var position = block
   for level in 2..levels {
     invariant position < word_count(starts, level - 1)
 
@@ -198,8 +198,8 @@ pub fn Layers.first_from(self, start: Size) -> Int? {
   }
 
   index = start >> word_shift
-  group = index >> word_shift
-  summary = @word(1, group)
+  block = index >> word_shift
+  summary = @word(1, block)
   proof {
     bits.reading_a_bit(summary, index)
     bits.masking_upward(summary, index)
@@ -211,7 +211,7 @@ pub fn Layers.first_from(self, start: Size) -> Int? {
     if rest != 0 { return lowest_position(index, rest) }
   }
 
-  found = try @lowest_word(group, summary & bits_above(index))
+  found = try @lowest_word(block, summary & bits_above(index))
   lowest_position(found, @words[found])
 }
 
@@ -227,47 +227,47 @@ pub inline fn Layers.next_after(self, position: Size) -> Int? {
   }
 
   index = position >> word_shift
-  group = index >> word_shift
+  block = index >> word_shift
   rest = @words[index] & bits_above(position)
-  candidates = @word(1, group) & (bits_above(index) | bit_if(rest != 0, index))
+  candidates = @word(1, block) & (bits_above(index) | bit_if(rest != 0, index))
   proof {
     bits.masking_upward(@words[index], position)
-    bits.masking_either_way(@word(1, group), index, rest != 0)
+    bits.masking_either_way(@word(1, block), index, rest != 0)
   }
 
-  prove (rest != 0) == bits.is_among(index, group, candidates) by { summary_shows(self, 1, index) }
-  found = try @lowest_word(group, candidates)
+  prove (rest != 0) == bits.is_among(index, block, candidates) by { summary_shows(self, 1, index) }
+  found = try @lowest_word(block, candidates)
   prove (found == index) == (rest != 0)
   proof bits.choosing_a_word(@words[index], bits_above(position), @words[found])
   lowest_position(found, @words[found] & (rest | all_bits_if(rest == 0)))
 }
 
-// Returns the lowest of these words of a group, or else the nearest word in use above the group.
-fn Layers.lowest_word(self, group: Size, candidates: u64) -> Int? {
-  proved require @are_in_use(group, candidates)
+// Returns the lowest of these words of a block, or else the nearest word in use above the block.
+fn Layers.lowest_word(self, block: Size, candidates: u64) -> Int? {
+  proved require @are_in_use(block, candidates)
   claim if result is some(answer) {
-    @is_in_use(0, answer) and (answer / 64 > group or bits.is_among(answer, group, candidates))
+    @is_in_use(0, answer) and (answer / 64 > block or bits.is_among(answer, block, candidates))
   }
 
   claim every other in 0..word_count(@starts, 0) {
-    if @is_in_use(0, other) and (other / 64 > group or bits.is_among(other, group, candidates)) {
+    if @is_in_use(0, other) and (other / 64 > block or bits.is_among(other, block, candidates)) {
       result is some(answer) and answer <= other
     }
   } by {
     summary_shows(self, 1, other)
   }
 
-  if candidates != 0 { return lowest_position(group, candidates) }
-  found = try @next_group(group)
+  if candidates != 0 { return lowest_position(block, candidates) }
+  found = try @next_block(block)
   proof summary_shows(self, 1, lowest_position(found, @word(1, found)))
   lowest_position(found, @word(1, found))
 }
 
-// Climbs until a summary shows a later group in use, and then descends to it.
-fn Layers.next_group(self, group: Size) -> Int? {
-  proved require group < word_count(@starts, 1)
-  claim if result is some(answer) { answer > group and @is_in_use(1, answer) }
-  claim every other in group + 1..word_count(@starts, 1) {
+// Climbs until a summary shows a later block in use, and then descends to it.
+fn Layers.next_block(self, block: Size) -> Int? {
+  proved require block < word_count(@starts, 1)
+  claim if result is some(answer) { answer > block and @is_in_use(1, answer) }
+  claim every other in block + 1..word_count(@starts, 1) {
     if @is_in_use(1, other) { result is some(answer) and answer <= other }
   }
 
@@ -275,11 +275,11 @@ fn Layers.next_group(self, group: Size) -> Int? {
   claim Layers.word.calls.size <= 2 * (@levels - 2)
 
   proof ancestors_are_set(self)
-  var position = group
+  var position = block
   for level in 2..@levels {
-    // No later group beneath this position is in use.
-    invariant position == ancestor(group, level) and position < word_count(@starts, level - 1)
-    invariant every other in group + 1..word_count(@starts, 1) {
+    // No later block beneath this position is in use.
+    invariant position == ancestor(block, level) and position < word_count(@starts, level - 1)
+    invariant every other in block + 1..word_count(@starts, 1) {
       if @is_in_use(1, other) { ancestor(other, level) > position }
     }
 
@@ -289,8 +289,8 @@ fn Layers.next_group(self, group: Size) -> Int? {
     if rest != 0 {
       position = lowest_position(index, rest)
       for below in reverse 2..level {
-        invariant position > ancestor(group, below) and bit_at(@words, @starts, below, position)
-        invariant every other in group + 1..word_count(@starts, 1) {
+        invariant position > ancestor(block, below) and bit_at(@words, @starts, below, position)
+        invariant every other in block + 1..word_count(@starts, 1) {
           if @is_in_use(1, other) { position <= ancestor(other, below) }
         }
 
@@ -319,8 +319,8 @@ pub fn Layers.last_up_to(self, start: Size) -> Int? {
   }
 
   index = start >> word_shift
-  group = index >> word_shift
-  summary = @word(1, group)
+  block = index >> word_shift
+  summary = @word(1, block)
   proof {
     bits.reading_a_bit(summary, index)
     bits.masking_downward(summary, index)
@@ -332,7 +332,7 @@ pub fn Layers.last_up_to(self, start: Size) -> Int? {
     if rest != 0 { return highest_position(index, rest) }
   }
 
-  found = try @highest_word(group, summary & bits_below(index))
+  found = try @highest_word(block, summary & bits_below(index))
   highest_position(found, @words[found])
 }
 
@@ -347,47 +347,47 @@ pub inline fn Layers.previous_before(self, position: Size) -> Int? {
   }
 
   index = position >> word_shift
-  group = index >> word_shift
+  block = index >> word_shift
   rest = @words[index] & bits_below(position)
-  candidates = @word(1, group) & (bits_below(index) | bit_if(rest != 0, index))
+  candidates = @word(1, block) & (bits_below(index) | bit_if(rest != 0, index))
   proof {
     bits.masking_downward(@words[index], position)
-    bits.masking_either_way(@word(1, group), index, rest != 0)
+    bits.masking_either_way(@word(1, block), index, rest != 0)
   }
 
-  prove (rest != 0) == bits.is_among(index, group, candidates) by { summary_shows(self, 1, index) }
-  found = try @highest_word(group, candidates)
+  prove (rest != 0) == bits.is_among(index, block, candidates) by { summary_shows(self, 1, index) }
+  found = try @highest_word(block, candidates)
   prove (found == index) == (rest != 0)
   proof bits.choosing_a_word(@words[index], bits_below(position), @words[found])
   highest_position(found, @words[found] & (rest | all_bits_if(rest == 0)))
 }
 
-// Returns the highest of these words of a group, or else the nearest word in use below the group.
-fn Layers.highest_word(self, group: Size, candidates: u64) -> Int? {
-  proved require @are_in_use(group, candidates)
+// Returns the highest of these words of a block, or else the nearest word in use below the block.
+fn Layers.highest_word(self, block: Size, candidates: u64) -> Int? {
+  proved require @are_in_use(block, candidates)
   claim if result is some(answer) {
-    @is_in_use(0, answer) and (answer / 64 < group or bits.is_among(answer, group, candidates))
+    @is_in_use(0, answer) and (answer / 64 < block or bits.is_among(answer, block, candidates))
   }
 
   claim every other in 0..word_count(@starts, 0) {
-    if @is_in_use(0, other) and (other / 64 < group or bits.is_among(other, group, candidates)) {
+    if @is_in_use(0, other) and (other / 64 < block or bits.is_among(other, block, candidates)) {
       result is some(answer) and answer >= other
     }
   } by {
     summary_shows(self, 1, other)
   }
 
-  if candidates != 0 { return highest_position(group, candidates) }
-  found = try @previous_group(group)
+  if candidates != 0 { return highest_position(block, candidates) }
+  found = try @previous_block(block)
   proof summary_shows(self, 1, highest_position(found, @word(1, found)))
   highest_position(found, @word(1, found))
 }
 
-// Climbs until a summary shows an earlier group in use, and then descends to it.
-fn Layers.previous_group(self, group: Size) -> Int? {
-  proved require group < word_count(@starts, 1)
-  claim if result is some(answer) { answer < group and @is_in_use(1, answer) }
-  claim every other in 0..group {
+// Climbs until a summary shows an earlier block in use, and then descends to it.
+fn Layers.previous_block(self, block: Size) -> Int? {
+  proved require block < word_count(@starts, 1)
+  claim if result is some(answer) { answer < block and @is_in_use(1, answer) }
+  claim every other in 0..block {
     if @is_in_use(1, other) { result is some(answer) and answer >= other }
   }
 
@@ -395,11 +395,11 @@ fn Layers.previous_group(self, group: Size) -> Int? {
   claim Layers.word.calls.size <= 2 * (@levels - 2)
 
   proof ancestors_are_set(self)
-  var position = group
+  var position = block
   for level in 2..@levels {
-    // No earlier group beneath this position is in use.
-    invariant position == ancestor(group, level) and position < word_count(@starts, level - 1)
-    invariant every other in 0..group {
+    // No earlier block beneath this position is in use.
+    invariant position == ancestor(block, level) and position < word_count(@starts, level - 1)
+    invariant every other in 0..block {
       if @is_in_use(1, other) { ancestor(other, level) < position }
     }
 
@@ -409,8 +409,8 @@ fn Layers.previous_group(self, group: Size) -> Int? {
     if rest != 0 {
       position = highest_position(index, rest)
       for below in reverse 2..level {
-        invariant position < ancestor(group, below) and bit_at(@words, @starts, below, position)
-        invariant every other in 0..group {
+        invariant position < ancestor(block, below) and bit_at(@words, @starts, below, position)
+        invariant every other in 0..block {
           if @is_in_use(1, other) { position >= ancestor(other, below) }
         }
 
@@ -428,15 +428,15 @@ fn Layers.previous_group(self, group: Size) -> Int? {
   none
 }
 
-// Returns a group's words. The last group may have fewer than 64.
-pub inline fn Layers.words_of(self, group: Size) -> [u64] {
-  require group < @size.ceil_div(4096)
+// Returns a block's words. The last block may have fewer than 64.
+pub inline fn Layers.words_of(self, block: Size) -> [u64] {
+  require block < @size.ceil_div(4096)
   claim result.size <= 64
   claim every place in 0..64 {
-    (result.get(place) else 0) == @bitmap_word(64 * group + place)
+    (result.get(place) else 0) == @bitmap_word(64 * block + place)
   }
 
-  start = group << word_shift
+  start = block << word_shift
   @words[start..min(start + 64, @starts[1])]
 }
 

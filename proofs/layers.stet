@@ -107,9 +107,9 @@ spec fn Layers.is_in_use(self, level: Int, index: Int) -> Bool {
   word_at(@words, @starts, level, index) != 0
 }
 
-spec fn Layers.are_in_use(self, group: Int, candidates: u64) -> Bool {
-  group < word_count(@starts, 1) and every place in 0..64 {
-    if has_bit(candidates, place) { has_bit(word_at(@words, @starts, 1, group), place) }
+spec fn Layers.are_in_use(self, block: Int, candidates: u64) -> Bool {
+  block < word_count(@starts, 1) and every place in 0..64 {
+    if has_bit(candidates, place) { has_bit(word_at(@words, @starts, 1, block), place) }
   }
 }
 
@@ -125,24 +125,24 @@ proof fn summaries_show(layers: Layers, position: Int) {
   }
 }
 
-// The position of the bit that stands for a group, in level 2 or one above it.
-spec fn ancestor(group: Int, level: Int) -> Int {
-  claim if group >= 0 { result >= 0 }
+// The position of the bit that stands for a block, in level 2 or one above it.
+spec fn ancestor(block: Int, level: Int) -> Int {
+  claim if block >= 0 { result >= 0 }
 
-  if level <= 2 { group } else { ancestor(group, level - 1) / 64 }
+  if level <= 2 { block } else { ancestor(block, level - 1) / 64 }
 }
 
-// A group that's in use shows in every summary, up to the single word at the top.
+// A block that's in use shows in every summary, up to the single word at the top.
 proof fn ancestors_are_set(layers: Layers) {
-  claim every group in 0..word_count(layers.starts, 1) {
+  claim every block in 0..word_count(layers.starts, 1) {
     every level in 2..layers.levels {
-      if layers.is_in_use(1, group) {
-        bit_at(layers.words, layers.starts, level, ancestor(group, level))
+      if layers.is_in_use(1, block) {
+        bit_at(layers.words, layers.starts, level, ancestor(block, level))
       }
     }
   }
 
-  claim every group in 0..word_count(layers.starts, 1) {
-    if layers.is_in_use(1, group) { ancestor(group, layers.levels) == 0 }
+  claim every block in 0..word_count(layers.starts, 1) {
+    if layers.is_in_use(1, block) { ancestor(block, layers.levels) == 0 }
   }
 }
