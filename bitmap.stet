@@ -68,11 +68,11 @@ pub inline fn Bitmap.clear_bits(edit self, index: Size, mask: u64) -> u64 {
 // Counts the set cells in the blocks from `first` up to, but not including, `end`.
 pub simd fn Bitmap.count_blocks(self, first: Size, end: Size) -> Int {
   proved require first <= end and 4096 * end <= @capacity()
-  claim result == @count(4096 * end) - @count(4096 * first)
+  claim result == @scan_count(4096 * end) - @scan_count(4096 * first)
 
   var count = 0
   for block in first..end {
-    invariant count == @count(4096 * block) - @count(4096 * first)
+    invariant count == @scan_count(4096 * block) - @scan_count(4096 * first)
 
     if block + prefetch_distance < end { @prefetch(block + prefetch_distance) }
     count += @count_in(block)
@@ -93,7 +93,7 @@ inline fn Bitmap.prefetch(self, block: Size) {
 // Counts the set cells that are below this cell, and in its block.
 pub fn Bitmap.count_in_block_below(self, cell: Size) -> Int {
   proved require cell < @capacity()
-  claim result == @count(cell) - @count(4096 * (cell / 4096))
+  claim result == @scan_count(cell) - @scan_count(4096 * (cell / 4096))
 
   block = cell >> block_shift
   count_bits_below(@words_of(block), cell % block_cells)
@@ -101,14 +101,16 @@ pub fn Bitmap.count_in_block_below(self, cell: Size) -> Int {
 
 // Passes over `n` set cells from the start of a block, and returns the next. There must be one.
 pub simd fn Bitmap.nth_from(self, first_block: Size, n: Size) -> Int {
-  spec position = @count(4096 * first_block) + n
+  spec position = @scan_count(4096 * first_block) + n
 
-  proved require 4096 * first_block < @capacity() and position < @count(@capacity())
-  claim result >= 0 and @is_set(result) and @count(result) == position
+  proved require 4096 * first_block < @capacity() and position < @scan_count(@capacity())
+  claim result >= 0 and @is_set(result) and @scan_count(result) == position
 
   var block = first_block, rest = n
   loop {
-    invariant 4096 * block < @capacity() and rest == position - @count(4096 * block) and rest >= 0
+    invariant 4096 * block < @capacity()
+      and rest == position - @scan_count(4096 * block)
+      and rest >= 0
     decreases @capacity() - block
 
     count = @count_in(block)
@@ -125,14 +127,16 @@ pub simd fn Bitmap.nth_from(self, first_block: Size, n: Size) -> Int {
 // Goes back from the start of a block, passes over `n` set cells, and returns the one before them.
 // There must be one.
 pub simd fn Bitmap.nth_back_from(self, end_block: Size, n: Size) -> Int {
-  spec position = @count(4096 * end_block) - 1 - n
+  spec position = @scan_count(4096 * end_block) - 1 - n
 
   proved require 4096 * end_block <= @capacity() and position >= 0
-  claim result >= 0 and @is_set(result) and @count(result) == position
+  claim result >= 0 and @is_set(result) and @scan_count(result) == position
 
   var block = end_block, rest = n
   loop {
-    invariant 0 < block <= end_block and rest == @count(4096 * block) - 1 - position and rest >= 0
+    invariant 0 < block <= end_block
+      and rest == @scan_count(4096 * block) - 1 - position
+      and rest >= 0
     decreases block
 
     block -= 1
@@ -144,10 +148,10 @@ pub simd fn Bitmap.nth_back_from(self, end_block: Size, n: Size) -> Int {
 
 // Returns the block's set cell that has `n` of the block's set cells below it.
 inline fn Bitmap.nth_in(self, block: Size, n: Size) -> Int {
-  spec position = @count(4096 * block) + n
+  spec position = @scan_count(4096 * block) + n
 
-  proved require 4096 * block < @capacity() and position < @count(4096 * (block + 1))
-  claim result >= 0 and @is_set(result) and @count(result) == position
+  proved require 4096 * block < @capacity() and position < @scan_count(4096 * (block + 1))
+  claim result >= 0 and @is_set(result) and @scan_count(result) == position
 
   words = @words_of(block)
   proof {
@@ -163,7 +167,7 @@ inline fn Bitmap.nth_in(self, block: Size, n: Size) -> Int {
 // Its callers have to be `simd`, or this won't use the processor's own way of counting bits.
 inline fn Bitmap.count_in(self, block: Size) -> Int {
   proved require 4096 * block < @capacity()
-  claim result == @count(4096 * (block + 1)) - @count(4096 * block)
+  claim result == @scan_count(4096 * (block + 1)) - @scan_count(4096 * block)
 
   proof {
     counting_in_a_block(self, block, @words_of(block), 4096)
@@ -204,7 +208,9 @@ pub spec fn Bitmap.has_room_for(self, size: Int) -> Bool {
 }
 
 // How many set cells a plain scan finds below `end`.
-pub spec fn Bitmap.count(self, end: Int) -> Int { range_list(0, end).count(cell => @is_set(cell)) }
+pub spec fn Bitmap.scan_count(self, end: Int) -> Int {
+  range_list(0, end).count(cell => @is_set(cell))
+}
 
 spec fn Bitmap.has_words(self, block: Int, words: [u64]) -> Bool {
   words.size <= 64
@@ -216,7 +222,7 @@ spec fn Bitmap.has_words(self, block: Int, words: [u64]) -> Bool {
 pub spec fn Bitmap.has_gained(self, before: Bitmap, index: Int, change: Int) -> Bool {
   @capacity() == before.capacity() and every end in 0..@capacity() + 1 {
     if end % 64 == 0 {
-      @count(end) == before.count(end) + if end > 64 * index { change } else { 0 }
+      @scan_count(end) == before.scan_count(end) + if end > 64 * index { change } else { 0 }
     }
   }
 }

@@ -158,7 +158,7 @@ pub simd fn nth_bit(words: [u64], n: Size) -> Int {
 
 fn nth_place(word: u64, n: Size) -> Int {
   proved require n < word.count_ones()
-  claim has_bit(word, result) and count_in_word(word, result) == n
+  claim has_bit(word, result) and scan_count_in_word(word, result) == n
 
   var rest = word
   for dropped in 0..n {

@@ -181,7 +181,7 @@ pub inline fn Blocks.first_from(self, start: Size) -> Int? {
     if others != 0 { return @lowest_beneath(block, slot, others) }
   }
 
-  found = try @in_use.next_after(block)
+  found = try @in_use.first_above(block)
   found_slot = @slot_of(found)
   @lowest_beneath(found, found_slot, @summaries[found_slot])
 }
@@ -222,7 +222,7 @@ pub inline fn Blocks.last_up_to(self, start: Size) -> Int? {
     if others != 0 { return @highest_beneath(block, slot, others) }
   }
 
-  found = try @in_use.previous_before(block)
+  found = try @in_use.last_below(block)
   found_slot = @slot_of(found)
   @highest_beneath(found, found_slot, @summaries[found_slot])
 }

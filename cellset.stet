@@ -38,7 +38,7 @@ pub type CellSet {
 } where size <= bitmap.capacity()
   claim @bitmap.has_room_for(@size)
   claim every spare in @size..@bitmap.capacity() { not @bitmap.is_set(spare) }
-  claim @count == @bitmap.count(@size)
+  claim @count == @bitmap.scan_count(@size)
   claim @counts.size == @size and @counts.agree_with(@bitmap)
   // So the limits on a new set's memory hold for as long as it lasts.
   claim every method {
@@ -193,7 +193,7 @@ pub fn CellSet.write_pattern(edit self, start: Int, pattern: u64) -> Int {
   require @size - start >= 64 or pattern >> (@size - start) == 0
   claim is_with_pattern(old self, self, start, pattern)
   claim @read_pattern(start) == pattern
-  claim result == count_changes(old self, self, start, 64)
+  claim result == scan_count_changes(old self, self, start, 64)
   claim terminates
   claim never panics
   claim never allocates
@@ -316,7 +316,7 @@ pub fn CellSet.count_range(self, low: Int, high: Int) -> Int {
 }
 
 fn CellSet.count_below(self, cell: Int) -> Int {
-  claim result == @bitmap.count(max(0, min(cell, @size)))
+  claim result == @bitmap.scan_count(max(0, min(cell, @size)))
 
   if cell <= 0 { 0 } else if cell >= @size { @count } else { @counts.below(@bitmap, cell) }
 }
@@ -391,7 +391,7 @@ spec fn is_with_ones(before: CellSet, after: CellSet, start: Int, ones: u64, is_
 }
 
 // How many of the `length` cells from `start` a plain scan finds changed.
-spec fn count_changes(before: CellSet, after: CellSet, start: Int, length: Int) -> Int {
+spec fn scan_count_changes(before: CellSet, after: CellSet, start: Int, length: Int) -> Int {
   range_list(0, length)
     .count(at => before.is_in_bitmap(start + at) != after.is_in_bitmap(start + at))
 }

@@ -72,7 +72,7 @@ pub inline fn Counts.add(
 // Returns how many of the bitmap's set cells are below this cell.
 pub fn Counts.below(self, bitmap: Bitmap, cell: Size) -> Int {
   proved require @agree_with(bitmap) and cell < @size <= bitmap.capacity()
-  claim result == bitmap.count(cell)
+  claim result == bitmap.scan_count(cell)
 
   district = cell >> district_shift
   region = cell >> region_shift
@@ -91,7 +91,7 @@ pub fn Counts.below(self, bitmap: Bitmap, cell: Size) -> Int {
 fn Counts.in_region_below(self, bitmap: Bitmap, region: Size, block: Size) -> Int {
   proved require @agree_with(bitmap) and 4096 * block < @size <= bitmap.capacity()
   proved require region == block / 128
-  claim result == bitmap.count(4096 * block) - bitmap.count(524_288 * region)
+  claim result == bitmap.scan_count(4096 * block) - bitmap.scan_count(524_288 * region)
 
   (first, end) = (first_block(region), first_block(region + 1))
   if @regions.get(region) is some(count) and end - block < block - first {
@@ -103,8 +103,8 @@ fn Counts.in_region_below(self, bitmap: Bitmap, region: Size, block: Size) -> In
 
 // Returns the bitmap's set cell that has `n` set cells below it. There must be one.
 pub fn Counts.nth(self, bitmap: Bitmap, n: Size) -> Int {
-  proved require @agree_with(bitmap) and @size <= bitmap.capacity() and n < bitmap.count(@size)
-  claim 0 <= result < @size and bitmap.is_set(result) and bitmap.count(result) == n
+  proved require @agree_with(bitmap) and @size <= bitmap.capacity() and n < bitmap.scan_count(@size)
+  claim 0 <= result < @size and bitmap.is_set(result) and bitmap.scan_count(result) == n
 
   (district, in_district) = pass_over(@districts, 0, n)
   proof adding_counts(@districts, bitmap, :district, 0, district)
@@ -157,14 +157,14 @@ spec fn Stretch.start(self, index: Int) -> Int {
 
 spec fn are_exact(counts: [u32], bitmap: Bitmap, stretch: Stretch) -> Bool {
   every index, count in counts {
-    count == bitmap.count(stretch.start(index + 1)) - bitmap.count(stretch.start(index))
+    count == bitmap.scan_count(stretch.start(index + 1)) - bitmap.scan_count(stretch.start(index))
   }
 }
 
 proof fn adding_counts(counts: [u32], bitmap: Bitmap, stretch: Stretch, from: Int, to: Int) {
   require are_exact(counts, bitmap, stretch), 0 <= from <= to <= counts.size
   claim counts[from..to].sum()
-    == bitmap.count(stretch.start(to)) - bitmap.count(stretch.start(from))
+    == bitmap.scan_count(stretch.start(to)) - bitmap.scan_count(stretch.start(from))
 
   if from < to { adding_counts(counts, bitmap, stretch, from, to - 1) }
 }

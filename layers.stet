@@ -186,8 +186,8 @@ fn mark_empty(edit words: [u64], starts: Starts, levels: Levels, block: Size) {
   }
 }
 
-// Returns the lowest set position that's at least `start`. It asks the summary before the bitmap,
-// which may be too large for the cache.
+// Returns the lowest set position that's at least `start`. This is a flat set's upward search. It
+// asks the summary before the bitmap, which may be too large for the cache.
 pub fn Layers.first_from(self, start: Size) -> Int? {
   require start < @size
   claim if result is some(answer) { @is_set(answer) and start <= answer < @size }
@@ -215,9 +215,11 @@ pub fn Layers.first_from(self, start: Size) -> Int? {
   lowest_position(found, @words[found])
 }
 
-// Returns the lowest set position above this one, with fewer branches, for a bitmap that fits in
-// the cache. If its own word has one, the summary leads back to that word, and otherwise onward.
-pub inline fn Layers.next_after(self, position: Size) -> Int? {
+// Returns the lowest set position above this one. A packed set uses this to find its next block in
+// use. That bitmap fits in the cache, so this reads it first, and has fewer branches than
+// first_from. If the position's own word has an answer, the summary leads back to that word, and
+// otherwise onward.
+pub inline fn Layers.first_above(self, position: Size) -> Int? {
   require position < @size
   claim if result is some(answer) { @is_set(answer) and position < answer < @size }
   claim every other in position + 1..@size {
@@ -308,7 +310,7 @@ fn Layers.next_block(self, block: Size) -> Int? {
   none
 }
 
-// Returns the highest set position that's at most `start`.
+// Returns the highest set position that's at most `start`. It's first_from, going downward.
 pub fn Layers.last_up_to(self, start: Size) -> Int? {
   require start < @size
   claim if result is some(answer) { @is_set(answer) and 0 <= answer <= start }
@@ -336,8 +338,8 @@ pub fn Layers.last_up_to(self, start: Size) -> Int? {
   highest_position(found, @words[found])
 }
 
-// Returns the highest set position below this one.
-pub inline fn Layers.previous_before(self, position: Size) -> Int? {
+// Returns the highest set position below this one. It's first_above, going downward.
+pub inline fn Layers.last_below(self, position: Size) -> Int? {
   require position < @size
   claim if result is some(answer) { @is_set(answer) and 0 <= answer < position }
   claim every other in 0..position {

@@ -9,12 +9,16 @@ pub proof fn reading_a_word(bitmap: Bitmap, cell: Int) {
 
 pub proof fn counts_rise(bitmap: Bitmap, low: Int, high: Int) {
   require 0 <= low <= high
-  claim 0 <= bitmap.count(low) <= bitmap.count(high) <= bitmap.count(low) + high - low
+  claim 0
+    <= bitmap.scan_count(low)
+    <= bitmap.scan_count(high)
+    <= bitmap.scan_count(low) + high - low
 }
 
 proof fn counting_in_a_block(bitmap: Bitmap, block: Int, words: [u64], end: Int) {
   require block >= 0, 0 <= end <= 4096, bitmap.has_words(block, words)
-  claim bitmap.count(4096 * block + end) == bitmap.count(4096 * block) + bits.scan_count(words, end)
+  claim bitmap.scan_count(4096 * block + end)
+    == bitmap.scan_count(4096 * block) + bits.scan_count(words, end)
 
   bits.counting_onward(
     cell => bitmap.is_set(cell),
@@ -72,7 +76,7 @@ pub proof fn counting_a_change(fewer: Bitmap, more: Bitmap, index: Int, extra: u
   require differ_by(fewer, more, index, extra), bits.are_below(index, extra, size)
   require 0 <= 64 * index < size <= fewer.capacity()
 
-  claim more.count(size) == fewer.count(size) + extra.count_ones()
+  claim more.scan_count(size) == fewer.scan_count(size) + extra.count_ones()
   claim more.has_gained(fewer, index, extra.count_ones())
     and fewer.has_gained(more, index, -extra.count_ones())
 
@@ -80,7 +84,8 @@ pub proof fn counting_a_change(fewer: Bitmap, more: Bitmap, index: Int, extra: u
   bits.counting_a_part(extra, extra, min(size - 64 * index, 64), 64)
   prove every end in 0..fewer.capacity() + 1 {
     if end % 64 == 0 {
-      more.count(end) == fewer.count(end) + if end > 64 * index { extra.count_ones() } else { 0 }
+      more.scan_count(end)
+        == fewer.scan_count(end) + if end > 64 * index { extra.count_ones() } else { 0 }
     }
   } by {
     counting_a_change_below(fewer, more, index, extra, end)
@@ -89,11 +94,11 @@ pub proof fn counting_a_change(fewer: Bitmap, more: Bitmap, index: Int, extra: u
 
 proof fn counting_a_change_below(fewer: Bitmap, more: Bitmap, index: Int, extra: u64, end: Int) {
   require differ_by(fewer, more, index, extra), index >= 0, 0 <= end <= fewer.capacity()
-  claim more.count(end)
-    == fewer.count(end) + bits.count_in_word(extra, max(0, min(end - 64 * index, 64)))
+  claim more.scan_count(end)
+    == fewer.scan_count(end) + bits.scan_count_in_word(extra, max(0, min(end - 64 * index, 64)))
 
   if end > 0 {
     counting_a_change_below(fewer, more, index, extra, end - 1)
-    prove more.count(end) == more.count(end - 1) + Int(more.is_set(end - 1))
+    prove more.scan_count(end) == more.scan_count(end - 1) + Int(more.is_set(end - 1))
   }
 }

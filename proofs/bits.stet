@@ -2,7 +2,7 @@
 
 part of bits
 
-pub spec fn count_in_word(word: u64, end: Int) -> Int {
+pub spec fn scan_count_in_word(word: u64, end: Int) -> Int {
   range_list(0, end).count(place => has_bit(word, place))
 }
 
@@ -20,10 +20,10 @@ pub proof fn counting_onward(
   if length > 0 { counting_onward(whole, part, start, length - 1) }
 }
 
-pub proof fn counting_a_word(word: u64) { claim word.count_ones() == count_in_word(word, 64) }
+pub proof fn counting_a_word(word: u64) { claim word.count_ones() == scan_count_in_word(word, 64) }
 
 proof fn counting_below(word: u64, position: Size) {
-  claim (word & bits_below(position)).count_ones() == count_in_word(word, position % 64)
+  claim (word & bits_below(position)).count_ones() == scan_count_in_word(word, position % 64)
 
   masking_downward(word, position)
   counting_a_word(word & bits_below(position))
@@ -32,7 +32,7 @@ proof fn counting_below(word: u64, position: Size) {
 
 pub proof fn counting_a_part(word: u64, part: u64, limit: Int, end: Int) {
   require is_part(word, part, 0, limit), limit >= 0, 0 <= end <= 64
-  claim count_in_word(part, end) == count_in_word(word, min(end, limit))
+  claim scan_count_in_word(part, end) == scan_count_in_word(word, min(end, limit))
 
   if end > 0 { counting_a_part(word, part, limit, end - 1) }
 }
@@ -40,7 +40,7 @@ pub proof fn counting_a_part(word: u64, part: u64, limit: Int, end: Int) {
 proof fn counting_in_a_word(words: [u64], index: Int, end: Int) {
   require 0 <= index < words.size, 0 <= end <= 64
   claim scan_count(words, 64 * index + end)
-    == scan_count(words, 64 * index) + count_in_word(words[index], end)
+    == scan_count(words, 64 * index) + scan_count_in_word(words[index], end)
 
   word = words[index]
   counting_onward(

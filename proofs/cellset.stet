@@ -5,8 +5,8 @@ part of cellset
 proof fn scanning_a_range(cells: CellSet, low: Int, high: Int) {
   require low <= high
   claim cells.scan_count(low, high)
-    == cells.bitmap.count(max(0, min(high, cells.size)))
-      - cells.bitmap.count(max(0, min(low, cells.size)))
+    == cells.bitmap.scan_count(max(0, min(high, cells.size)))
+      - cells.bitmap.scan_count(max(0, min(low, cells.size)))
   decreases high - low
 
   if low < high {
@@ -48,7 +48,7 @@ proof fn counting_changes(before: CellSet, after: CellSet, start: Int, changes: 
       == (before.is_in_bitmap(start + place) != after.is_in_bitmap(start + place))
   }
 
-  claim count_changes(before, after, start, length) == bits.count_in_word(changes, length)
+  claim scan_count_changes(before, after, start, length) == bits.scan_count_in_word(changes, length)
 
   if length > 0 { counting_changes(before, after, start, changes, length - 1) }
 }
