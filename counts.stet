@@ -27,7 +27,7 @@ pub fn Counts.new(size: Size) -> Counts {
   }
 
   claim result.size == size
-  claim result.reserved_bytes() == 4 * (size / 524_288 + size / 33_554_432)
+  claim result.reserved_bytes() == 4 * (size / cells_per_region() + size / cells_per_district())
 
   Counts {
     regions: List.filled(size >> region_shift, u32(0)),
@@ -50,17 +50,10 @@ pub inline fn Counts.add(
   claim @agree_with(after) and @size == old @size
   claim never panics
 
+  spec (region, district) = (cell / cells_per_region(), cell / cells_per_district())
   proof {
-    counts_rise(
-      after,
-      Stretch.region.start(cell / 524_288),
-      Stretch.region.start(cell / 524_288 + 1),
-    )
-    counts_rise(
-      after,
-      Stretch.district.start(cell / 33_554_432),
-      Stretch.district.start(cell / 33_554_432 + 1),
-    )
+    counts_rise(after, Stretch.region.start(region), Stretch.region.start(region + 1))
+    counts_rise(after, Stretch.district.start(district), Stretch.district.start(district + 1))
   }
 
   // test/upkeep.sh finds these two lines by their text, to time a copy without them. If you change
@@ -78,7 +71,7 @@ pub fn Counts.below(self, bitmap: Bitmap, cell: Size) -> Int {
   region = cell >> region_shift
   proof {
     adding_counts(@districts, bitmap, :district, 0, district)
-    adding_counts(@regions, bitmap, :region, 64 * district, region)
+    adding_counts(@regions, bitmap, :region, regions_per_district() * district, region)
   }
 
   total(@districts[..district])
@@ -89,9 +82,10 @@ pub fn Counts.below(self, bitmap: Bitmap, cell: Size) -> Int {
 
 // Returns how many of a region's set cells are below one of its blocks.
 fn Counts.in_region_below(self, bitmap: Bitmap, region: Size, block: Size) -> Int {
-  proved require @agree_with(bitmap) and 4096 * block < @size <= bitmap.capacity()
-  proved require region == block / 128
-  claim result == bitmap.scan_count(4096 * block) - bitmap.scan_count(524_288 * region)
+  proved require @agree_with(bitmap) and cells_per_block() * block < @size <= bitmap.capacity()
+  proved require region == block / blocks_per_region()
+  claim result
+    == bitmap.scan_count(cells_per_block() * block) - bitmap.scan_count(cells_per_region() * region)
 
   (first, end) = (first_block(region), first_block(region + 1))
   if @regions.get(region) is some(count) and end - block < block - first {
@@ -109,7 +103,7 @@ pub fn Counts.nth(self, bitmap: Bitmap, n: Size) -> Int {
   (district, in_district) = pass_over(@districts, 0, n)
   proof adding_counts(@districts, bitmap, :district, 0, district)
   (region, in_region) = pass_over(@regions, first_region(district), in_district)
-  proof adding_counts(@regions, bitmap, :region, 64 * district, region)
+  proof adding_counts(@regions, bitmap, :region, regions_per_district() * district, region)
   if @regions.get(region) is some(count) and 2 * in_region >= count {
     return bitmap.nth_back_from(first_block(region + 1), Int(count) - 1 - in_region)
   }
@@ -141,10 +135,17 @@ fn pass_over(counts: [u32], start: Size, n: Size) -> (Size, Size) {
 
 // The claims are written in terms of these definitions, which share no code with the counts.
 
+// These repeat what the shifts say, so that a wrong shift can't change the claims too.
+spec fn cells_per_block() -> Int { 1 << 12 }     // block_shift
+spec fn cells_per_region() -> Int { 1 << 19 }    // region_shift
+spec fn cells_per_district() -> Int { 1 << 25 }  // district_shift
+spec fn blocks_per_region() -> Int { cells_per_region() / cells_per_block() }
+spec fn regions_per_district() -> Int { cells_per_district() / cells_per_region() }
+
 // Each whole region and district has a count, which is what a plain scan of it would give.
 pub spec fn Counts.agree_with(self, bitmap: Bitmap) -> Bool {
-  @regions.size == @size / 524_288
-    and @districts.size == @size / 33_554_432
+  @regions.size == @size / cells_per_region()
+    and @districts.size == @size / cells_per_district()
     and are_exact(@regions, bitmap, :region)
     and are_exact(@districts, bitmap, :district)
 }
@@ -152,7 +153,7 @@ pub spec fn Counts.agree_with(self, bitmap: Bitmap) -> Bool {
 spec type Stretch = region | district
 
 spec fn Stretch.start(self, index: Int) -> Int {
-  if self is :region { 524_288 * index } else { 33_554_432 * index }
+  if self is :region { cells_per_region() * index } else { cells_per_district() * index }
 }
 
 spec fn are_exact(counts: [u32], bitmap: Bitmap, stretch: Stretch) -> Bool {
