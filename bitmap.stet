@@ -217,6 +217,13 @@ spec fn Bitmap.has_words(self, block: Int, words: [u64]) -> Bool {
     and every at in 0..4096 { bits.has_position(words, at) == @is_set(4096 * block + at) }
 }
 
+// `more` has the cells of `fewer`, and also those that `extra` has in the word at `index`.
+pub spec fn differ_by(fewer: Bitmap, more: Bitmap, index: Int, extra: u64) -> Bool {
+  more.capacity() == fewer.capacity() and every cell in 0..fewer.capacity() {
+    Int(more.is_set(cell)) == Int(fewer.is_set(cell)) + Int(bits.is_among(cell, index, extra))
+  }
+}
+
 // The word at `index` has `change` more cells set than in `before`, and each other word has as
 // many.
 pub spec fn Bitmap.has_gained(self, before: Bitmap, index: Int, change: Int) -> Bool {

@@ -176,28 +176,7 @@ fn nth_place(word: u64, n: Size) -> Int {
   rest.trailing_zeros()
 }
 
-// The rest is for proofs, which use it to talk about single bits in place of masks.
-
-// `after` is `before` with the bit at this place set or cleared.
-pub spec fn is_with_bit(before: u64, after: u64, place: Int, is_set: Bool) -> Bool {
-  every other in 0..64 {
-    has_bit(after, other) == if other == place { is_set } else { has_bit(before, other) }
-  }
-}
-
-pub proof fn reading_a_bit(word: u64, position: Size) {
-  claim (word & bit(position) != 0) == has_bit(word, position % 64)
-}
-
-pub proof fn setting_a_bit(word: u64, position: Size) {
-  claim is_with_bit(word, word | bit(position), position % 64, true)
-  claim word | bit(position) != 0
-}
-
-pub proof fn clearing_a_bit(word: u64, position: Size) {
-  claim is_with_bit(word, word & ~bit(position), position % 64, false)
-  claim (word & ~bit(position) != word) == has_bit(word, position % 64)
-}
+// The claims are written in terms of these definitions, which share no code with the arithmetic.
 
 // Whether `word`, which is at `index` in its level, has the bit for this position.
 pub spec fn is_among(position: Int, index: Int, word: u64) -> Bool {
@@ -211,38 +190,6 @@ pub spec fn are_below(index: Int, word: u64, end: Int) -> Bool {
   }
 }
 
-// `part` has the bits of `word` at the places from..to, and no others.
-pub spec fn is_part(word: u64, part: u64, from: Int, to: Int) -> Bool {
-  every place in 0..64 {
-    has_bit(part, place) == (has_bit(word, place) and from <= place < to)
-  }
-}
-
-pub proof fn masking_upward(word: u64, position: Size) {
-  claim is_part(word, word & ~bits_below(position), position % 64, 64)
-  claim is_part(word, word & bits_above(position), position % 64 + 1, 64)
-}
-
-pub proof fn masking_downward(word: u64, position: Size) {
-  claim is_part(word, word & ~bits_above(position), 0, position % 64 + 1)
-  claim is_part(word, word & bits_below(position), 0, position % 64)
-}
-
-pub proof fn masking_either_way(word: u64, position: Size, is_included: Bool) {
-  spec own = bit_if(is_included, position)
-
-  claim is_part(word, word & (bits_above(position) | own), position % 64 + Int(not is_included), 64)
-  claim is_part(word, word & (bits_below(position) | own), 0, position % 64 + Int(is_included))
-}
-
-// Chooses what's left of a word, or another word if nothing is.
-pub proof fn choosing_a_word(word: u64, mask: u64, other: u64) {
-  spec rest = word & mask
-  spec chooser = rest | all_bits_if(rest == 0)
-
-  claim if rest != 0 { word & chooser == rest } else { other & chooser == other }
-}
-
 // Whether a row of words has the bit at this position. It counts as empty beyond its end.
 pub spec fn has_position(words: [u64], position: Int) -> Bool {
   has_bit(words.get(position / 64) else 0, position % 64)
@@ -253,10 +200,7 @@ pub spec fn scan_count(words: [u64], end: Int) -> Int {
   range_list(0, end).count(position => has_position(words, position))
 }
 
-pub proof fn masking_between(first: Size, last: Size) {
-  require first <= last and first / 64 == last / 64
-  claim bits_between(first, last) != 0
-  claim every place in 0..64 {
-    has_bit(bits_between(first, last), place) == (first % 64 <= place <= last % 64)
-  }
+// How many bits a plain scan of one word finds below `end`.
+pub spec fn scan_count_in_word(word: u64, end: Int) -> Int {
+  range_list(0, end).count(place => has_bit(word, place))
 }

@@ -163,7 +163,7 @@ pub inline fn Blocks.first_from(self, start: Size) -> Int? {
   claim every other in start..@capacity() {
     if @is_set(other) { result is some(answer) and answer <= other }
   } by {
-    summary_shows(self, other)
+    set_cell_is_summarized(self, other)
   }
 
   block = start >> block_shift
@@ -204,7 +204,7 @@ pub inline fn Blocks.last_up_to(self, start: Size) -> Int? {
   claim every other in 0..start + 1 {
     if @is_set(other) { result is some(answer) and answer >= other }
   } by {
-    summary_shows(self, other)
+    set_cell_is_summarized(self, other)
   }
 
   block = start >> block_shift
@@ -290,6 +290,16 @@ fn toggle_link(offset: u16, value: u64) -> u64 { value ^ (u64(offset) + 1) }
 pub spec fn Blocks.is_set(self, cell: Int) -> Bool { @slots().is_set(cell) }
 
 pub spec fn Blocks.bitmap_word(self, index: Int) -> u64 { @slots().bitmap_word(index) }
+
+// The block holds this slot, and `summary` is part of the slot's summary.
+spec fn Blocks.are_in_use(self, block: Int, slot: Int, summary: u64) -> Bool {
+  block < @in_use.size
+    and @in_use.is_set(block)
+    and slot == @slots().held_by(block)
+    and every place in 0..64 {
+      if has_bit(summary, place) { has_bit(@slots().summary(slot), place) }
+    }
+}
 
 // The fields of a Blocks without its claims, so that a lemma can show that a change keeps them.
 spec data Slots {

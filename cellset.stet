@@ -303,6 +303,23 @@ pub fn CellSet.nth(self, position: Int) -> Int? {
   cell
 }
 
+// A pick is fair: each set cell has a position, no other gives it, and they come in order. This
+// is a promise to callers and not a lemma, so it's here with the claims.
+pub proof fn positions_give_each_cell_once(cells: CellSet, cell: Int, position: Int) {
+  spec own = cells.scan_count(0, cell)
+
+  require cells.is_in_bitmap(cell)
+
+  claim 0 <= own < cells.count
+  claim if position == own { cells.nth(position) == cell }
+  claim if cells.nth(position) is some(found) {
+    (found < cell) == (position < own) and (found > cell) == (position > own)
+  }
+
+  scanning_a_range(cells, 0, cells.size)
+  passing_a_cell(cells, cell, cells.size)
+}
+
 // Returns how many cells are set from `low` up to, but not including, `high`. Those can be any
 // numbers, in either order.
 pub fn CellSet.count_range(self, low: Int, high: Int) -> Int {
@@ -401,20 +418,4 @@ spec fn CellSet.has_cells_for(self, start: Int, ones: u64) -> Bool {
   every place in 0..64 {
     if has_bit(ones, place) { start + place < @size }
   }
-}
-
-// A pick is fair: each set cell has a position, no other gives it, and they come in order.
-pub proof fn positions_give_each_cell_once(cells: CellSet, cell: Int, position: Int) {
-  spec own = cells.scan_count(0, cell)
-
-  require cells.is_in_bitmap(cell)
-
-  claim 0 <= own < cells.count
-  claim if position == own { cells.nth(position) == cell }
-  claim if cells.nth(position) is some(found) {
-    (found < cell) == (position < own) and (found > cell) == (position > own)
-  }
-
-  scanning_a_range(cells, 0, cells.size)
-  passing_a_cell(cells, cell, cells.size)
 }

@@ -7,6 +7,8 @@
 // blocks in between. A pick doesn't know its block, so it starts from the end with fewer set cells
 // in between. Whatever a patch's shape, at most half of the picks then pass over any one block.
 
+part proofs/counts
+
 import ./bitmap { Bitmap, counts_rise }
 import ./bits { block_shift }
 
@@ -160,12 +162,4 @@ spec fn are_exact(counts: [u32], bitmap: Bitmap, stretch: Stretch) -> Bool {
   every index, count in counts {
     count == bitmap.scan_count(stretch.start(index + 1)) - bitmap.scan_count(stretch.start(index))
   }
-}
-
-proof fn adding_counts(counts: [u32], bitmap: Bitmap, stretch: Stretch, from: Int, to: Int) {
-  require are_exact(counts, bitmap, stretch), 0 <= from <= to <= counts.size
-  claim counts[from..to].sum()
-    == bitmap.scan_count(stretch.start(to)) - bitmap.scan_count(stretch.start(from))
-
-  if from < to { adding_counts(counts, bitmap, stretch, from, to - 1) }
 }

@@ -194,7 +194,7 @@ pub fn Layers.first_from(self, start: Size) -> Int? {
   claim every other in start..@size {
     if @is_set(other) { result is some(answer) and answer <= other }
   } by {
-    summaries_show(self, other)
+    set_position_is_summarized(self, other)
   }
 
   index = start >> word_shift
@@ -225,7 +225,7 @@ pub inline fn Layers.first_above(self, position: Size) -> Int? {
   claim every other in position + 1..@size {
     if @is_set(other) { result is some(answer) and answer <= other }
   } by {
-    summaries_show(self, other)
+    set_position_is_summarized(self, other)
   }
 
   index = position >> word_shift
@@ -237,7 +237,10 @@ pub inline fn Layers.first_above(self, position: Size) -> Int? {
     bits.masking_either_way(@word(1, block), index, rest != 0)
   }
 
-  prove (rest != 0) == bits.is_among(index, block, candidates) by { summary_shows(self, 1, index) }
+  prove (rest != 0) == bits.is_among(index, block, candidates) by {
+    summary_bit_is_exact(self, 1, index)
+  }
+
   found = try @lowest_word(block, candidates)
   prove (found == index) == (rest != 0)
   proof bits.choosing_a_word(@words[index], bits_above(position), @words[found])
@@ -256,12 +259,12 @@ fn Layers.lowest_word(self, block: Size, candidates: u64) -> Int? {
       result is some(answer) and answer <= other
     }
   } by {
-    summary_shows(self, 1, other)
+    summary_bit_is_exact(self, 1, other)
   }
 
   if candidates != 0 { return lowest_position(block, candidates) }
   found = try @next_block(block)
-  proof summary_shows(self, 1, lowest_position(found, @word(1, found)))
+  proof summary_bit_is_exact(self, 1, lowest_position(found, @word(1, found)))
   lowest_position(found, @word(1, found))
 }
 
@@ -296,11 +299,11 @@ fn Layers.next_block(self, block: Size) -> Int? {
           if @is_in_use(1, other) { position <= ancestor(other, below) }
         }
 
-        proof summary_shows(self, below + 1, position)
+        proof summary_bit_is_exact(self, below + 1, position)
         position = lowest_position(position, @word(below, position))
       }
 
-      proof summary_shows(self, 2, position)
+      proof summary_bit_is_exact(self, 2, position)
       return position
     }
 
@@ -317,7 +320,7 @@ pub fn Layers.last_up_to(self, start: Size) -> Int? {
   claim every other in 0..start + 1 {
     if @is_set(other) { result is some(answer) and answer >= other }
   } by {
-    summaries_show(self, other)
+    set_position_is_summarized(self, other)
   }
 
   index = start >> word_shift
@@ -345,7 +348,7 @@ pub inline fn Layers.last_below(self, position: Size) -> Int? {
   claim every other in 0..position {
     if @is_set(other) { result is some(answer) and answer >= other }
   } by {
-    summaries_show(self, other)
+    set_position_is_summarized(self, other)
   }
 
   index = position >> word_shift
@@ -357,7 +360,10 @@ pub inline fn Layers.last_below(self, position: Size) -> Int? {
     bits.masking_either_way(@word(1, block), index, rest != 0)
   }
 
-  prove (rest != 0) == bits.is_among(index, block, candidates) by { summary_shows(self, 1, index) }
+  prove (rest != 0) == bits.is_among(index, block, candidates) by {
+    summary_bit_is_exact(self, 1, index)
+  }
+
   found = try @highest_word(block, candidates)
   prove (found == index) == (rest != 0)
   proof bits.choosing_a_word(@words[index], bits_below(position), @words[found])
@@ -376,12 +382,12 @@ fn Layers.highest_word(self, block: Size, candidates: u64) -> Int? {
       result is some(answer) and answer >= other
     }
   } by {
-    summary_shows(self, 1, other)
+    summary_bit_is_exact(self, 1, other)
   }
 
   if candidates != 0 { return highest_position(block, candidates) }
   found = try @previous_block(block)
-  proof summary_shows(self, 1, highest_position(found, @word(1, found)))
+  proof summary_bit_is_exact(self, 1, highest_position(found, @word(1, found)))
   highest_position(found, @word(1, found))
 }
 
@@ -416,11 +422,11 @@ fn Layers.previous_block(self, block: Size) -> Int? {
           if @is_in_use(1, other) { position >= ancestor(other, below) }
         }
 
-        proof summary_shows(self, below + 1, position)
+        proof summary_bit_is_exact(self, below + 1, position)
         position = highest_position(position, @word(below, position))
       }
 
-      proof summary_shows(self, 2, position)
+      proof summary_bit_is_exact(self, 2, position)
       return position
     }
 
@@ -507,4 +513,36 @@ spec fn is_exact(words: [u64], starts: Starts, levels: Levels) -> Bool {
 
 spec fn is_summarized(words: [u64], starts: Starts, level: Int, index: Int) -> Bool {
   bit_at(words, starts, level, index) == (word_at(words, starts, level - 1, index) != 0)
+}
+
+// Every summary bit is right, except perhaps bit `stale` of `stale_level`.
+spec fn is_exact_except(
+  words: [u64],
+  starts: Starts,
+  levels: Levels,
+  stale_level: Int,
+  stale: Int,
+) -> Bool {
+  every level in 1..levels {
+    every index in 0..64 * word_count(starts, level) {
+      (level == stale_level and index == stale) or is_summarized(words, starts, level, index)
+    }
+  }
+}
+
+spec fn has_same_bitmap(before: [u64], after: [u64], starts: Starts) -> Bool {
+  every index in 0..starts[1] {
+    word_at(after, starts, 0, index) == word_at(before, starts, 0, index)
+  }
+}
+
+spec fn Layers.is_in_use(self, level: Int, index: Int) -> Bool {
+  word_at(@words, @starts, level, index) != 0
+}
+
+// `candidates` is part of this block's summary.
+spec fn Layers.are_in_use(self, block: Int, candidates: u64) -> Bool {
+  block < word_count(@starts, 1) and every place in 0..64 {
+    if has_bit(candidates, place) { has_bit(word_at(@words, @starts, 1, block), place) }
+  }
 }

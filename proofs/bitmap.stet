@@ -1,4 +1,4 @@
-// The lemmas behind the claims about counts. Each says how a plain scan's count moves.
+// The lemmas behind the claims in bitmap.stet. Most say how a plain scan's count moves.
 
 part of bitmap
 
@@ -26,13 +26,6 @@ proof fn counting_in_a_block(bitmap: Bitmap, block: Int, words: [u64], end: Int)
     4096 * block,
     end,
   )
-}
-
-// `more` has the cells of `fewer`, and also those that `extra` has in the word at `index`.
-pub spec fn differ_by(fewer: Bitmap, more: Bitmap, index: Int, extra: u64) -> Bool {
-  more.capacity() == fewer.capacity() and every cell in 0..fewer.capacity() {
-    Int(more.is_set(cell)) == Int(fewer.is_set(cell)) + Int(bits.is_among(cell, index, extra))
-  }
 }
 
 proof fn setting_bits(before: Bitmap, after: Bitmap, index: Int, mask: u64) {

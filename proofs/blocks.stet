@@ -221,17 +221,7 @@ proof fn linking_without_a_branch(summary: u64, offset: u16, first: u64) {
   claim first ^ ((first ^ u64(offset)) & emptied) == if summary == 0 { u64(offset) } else { first }
 }
 
-// The block holds this slot, and `summary` is part of the slot's summary.
-spec fn Blocks.are_in_use(self, block: Int, slot: Int, summary: u64) -> Bool {
-  block < @in_use.size
-    and @in_use.is_set(block)
-    and slot == @slots().held_by(block)
-    and every place in 0..64 {
-      if has_bit(summary, place) { has_bit(@slots().summary(slot), place) }
-    }
-}
-
-proof fn summary_shows(blocks: Blocks, cell: Int) {
+proof fn set_cell_is_summarized(blocks: Blocks, cell: Int) {
   spec slots = blocks.slots()
 
   require 0 <= cell < blocks.capacity()

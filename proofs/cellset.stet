@@ -1,4 +1,4 @@
-// The lemmas behind the claims about ranges and patterns in cellset.stet.
+// The lemmas behind the claims in cellset.stet.
 
 part of cellset
 

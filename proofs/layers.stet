@@ -5,26 +5,6 @@
 
 part of layers
 
-spec fn is_exact_except(
-  words: [u64],
-  starts: Starts,
-  levels: Levels,
-  stale_level: Int,
-  stale: Int,
-) -> Bool {
-  every level in 1..levels {
-    every index in 0..64 * word_count(starts, level) {
-      (level == stale_level and index == stale) or is_summarized(words, starts, level, index)
-    }
-  }
-}
-
-spec fn has_same_bitmap(before: [u64], after: [u64], starts: Starts) -> Bool {
-  every index in 0..starts[1] {
-    word_at(after, starts, 0, index) == word_at(before, starts, 0, index)
-  }
-}
-
 // The levels don't overlap, so a write changes one word of one level.
 proof fn writing_a_word(
   before: [u64],
@@ -103,23 +83,13 @@ proof fn writing_a_bit(
   }
 }
 
-spec fn Layers.is_in_use(self, level: Int, index: Int) -> Bool {
-  word_at(@words, @starts, level, index) != 0
-}
-
-spec fn Layers.are_in_use(self, block: Int, candidates: u64) -> Bool {
-  block < word_count(@starts, 1) and every place in 0..64 {
-    if has_bit(candidates, place) { has_bit(word_at(@words, @starts, 1, block), place) }
-  }
-}
-
-proof fn summary_shows(layers: Layers, level: Int, index: Int) {
+proof fn summary_bit_is_exact(layers: Layers, level: Int, index: Int) {
   require 1 <= level < layers.levels, index >= 0
   claim bit_at(layers.words, layers.starts, level, index) == layers.is_in_use(level - 1, index)
   claim if layers.is_in_use(level - 1, index) { layers.is_in_use(level, index / 64) }
 }
 
-proof fn summaries_show(layers: Layers, position: Int) {
+proof fn set_position_is_summarized(layers: Layers, position: Int) {
   claim if layers.is_set(position) {
     layers.is_in_use(0, position / 64) and bit_at(layers.words, layers.starts, 1, position / 64)
   }
