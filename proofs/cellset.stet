@@ -23,7 +23,6 @@ proof fn counting_a_range(before: CellSet, after: CellSet, low: Int, high: Int, 
 
   splitting_the_count(before, low, high)
   splitting_the_count(after, low, high)
-  prove after.scan_count(0, low) == before.scan_count(0, low)
 }
 
 proof fn splitting_the_count(cells: CellSet, low: Int, high: Int) {
