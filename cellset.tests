@@ -89,6 +89,16 @@ test "a cell stays as it was last left" {
   expect cells.is_empty() and not cells.has(70)
 }
 
+// slow/compare.sh times these loops.
+test "two million neighboring cells can be set one by one, and then cleared" {
+  (size, low) = each((1_000_000_000, 0), (4_000_000, 0), (1_000_000_000, 12_345))
+  var cells = CellSet(size)
+  for cell in low..low + 2_000_000 { cells.set(cell) }
+  expect cells.count == 2_000_000 and cells.count_range(low, low + 2_000_000) == 2_000_000
+  for cell in low..low + 2_000_000 { cells.clear(cell) }
+  expect cells.count == 0 and cells.count_range(0, size - 1) == 0
+}
+
 test "no number outside the range is set" {
   size = each(0, 1, 63, 64, 65)
   cells = set_of(size, List.filled_by(size, cell => cell))
