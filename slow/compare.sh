@@ -60,7 +60,7 @@ for load in "$@"; do
           | sort -n | sed -n "$((turns / 2))p"
       )
       verdict=$(awk "BEGIN { if ($median > $limit) print \"too slow\" }")
-      printf '%-14s %-16s %-12s %s %s\n' "$(basename "$load" .stet)" "$loop" "$flag" "$median" "$verdict"
+      printf '%-12s %-18s %-12s %s %s\n' "$(basename "$load" .stet)" "$loop" "$flag" "$median" "$verdict"
       [ -z "$verdict" ] || status=1
     done
   done
