@@ -84,7 +84,17 @@ pub inline fn CellSet.set(edit self, cell: Int) {
   claim never panics
   claim never allocates
 
-  @change_word(cell >> word_shift, bit(cell), is_setting: true)
+  // This repeats change_word for speed. It tests whether its bit changed, where change_word counts
+  // the bits, which makes a caller's loop over neighboring cells up to a quarter slower. Sharing a
+  // signed `gain` with `clear` costs a few percent too. slow/compare.sh times such loops.
+  added = @bitmap.set_bits(cell >> word_shift, bit(cell))
+  proof {
+    bits.counting_one_bit(added, cell)
+    counting_a_change(old @bitmap, @bitmap, cell / 64, added, @size)
+  }
+
+  @count += Int(added != 0)
+  @counts.add(cell, Int(added != 0), proof_only(old @bitmap), proof_only(@bitmap))
 }
 
 // Clears a cell, if it isn't clear already. It panics if the cell is outside the set's range.
@@ -95,11 +105,20 @@ pub inline fn CellSet.clear(edit self, cell: Int) {
   claim never panics
   claim never allocates
 
-  @change_word(cell >> word_shift, bit(cell), is_setting: false)
+  // This repeats change_word for speed, as `set` does.
+  removed = @bitmap.clear_bits(cell >> word_shift, bit(cell))
+  proof {
+    bits.counting_one_bit(removed, cell)
+    counting_a_change(@bitmap, old @bitmap, cell / 64, removed, @size)
+  }
+
+  @count -= Int(removed != 0)
+  @counts.add(cell, -Int(removed != 0), proof_only(old @bitmap), proof_only(@bitmap))
 }
 
-// Sets or clears these bits of one word, and brings `count` and the counts up to date. Every change
-// to the set goes through here. It's inline, so that `is_setting` costs nothing at run time.
+// Sets or clears these bits of one word, and brings `count` and the counts up to date. Ranges and
+// patterns go through here, but `set` and `clear` have their own copies, so keep the three in step.
+// It's inline, so that `is_setting` costs nothing at run time.
 inline fn CellSet.change_word(edit self, index: Size, mask: u64, is_setting: Bool) {
   proved require mask != 0 and bits.are_below(index, mask, @size)
   claim is_with_ones(old self, self, 64 * index, mask, is_setting)

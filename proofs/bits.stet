@@ -83,6 +83,11 @@ pub proof fn counting_onward(
 
 pub proof fn counting_a_word(word: u64) { claim word.count_ones() == scan_count_in_word(word, 64) }
 
+pub proof fn counting_one_bit(word: u64, position: Size) {
+  require word & ~bit(position) == 0
+  claim word.count_ones() == Int(word != 0)
+}
+
 proof fn counting_below(word: u64, position: Size) {
   claim (word & bits_below(position)).count_ones() == scan_count_in_word(word, position % 64)
 
