@@ -182,6 +182,8 @@ There are two benchmarks, which each keep about 4,000 cells set:
 
 The first is the table's ten million mixed operations. The second does 200 million operations, half in walks and half mixed. It takes about 3.8 s in either build, a third of which is spent choosing cells, and its memory peaks at 2 MB. Keeping the counts that `nth` and `count_range` need adds up to 10% to each benchmark's time, and the limit is 25%.
 
+The limits are too loose to show a small loss. To check that a change has cost no speed, run `slow/compare.sh COMMIT` on a quiet machine. It times the calls against that commit, in both builds, and fails if a loop takes over 5% longer. It takes about five minutes, so `stet test --scripts` doesn't run it.
+
 ## Memory
 All that a set of more than 28,800 cells reserves beyond the plain bitmap adds under two percent to it. A smaller set adds at most 72 bytes. That counts the heap, and not the CellSet value itself. The bitmap of a billion cells reserves 125 MB. The summaries add 1.59%, the directory 0.39%, and the counts 0.006%.
 
@@ -210,5 +212,6 @@ It can take more than that:
 | cellset.tests, blocks.tests | The tests |
 | model.tests | The plain version of a set that the tests compare it with |
 | test/ | The benchmarks, and the checks of time, memory and the examples above |
+| slow/ | The comparison of speed with an earlier commit, and the programs that it times |
 
 Each module has its code and claims first, and at its foot the definitions that its claims and `require` lines are written in. Its lemmas are in the file of the same name in proofs/, along with any definition that only a proof uses. NOTES.md lists the rules that must always hold.
